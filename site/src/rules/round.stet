@@ -1,0 +1,89 @@
+// One round: whose turn it is, what each move reveals, and what it scores.
+import ./clues { Clue, Evidence, Tangle, count_lifted, sew }
+import ./combs { Pass }
+import ./point { Point }
+import ./puzzle { Puzzle, is_from, undoes }
+
+pub const points_per_pass = 5
+pub const least_prize = 4
+pub const tangle_cost = 3
+
+pub type Move = ask(needle: Point, step: Int) | call(recipe: List<Pass>)
+
+pub data Entry { seat: Int, clue: Clue }
+
+pub type Round {
+  pub readonly puzzle: Puzzle,
+  pub readonly seats: Int,
+  pub readonly turn: Int,
+  pub readonly log: List<Entry> = [],
+  pub readonly winner: Int? = none,
+}
+  claim 0 <= @turn < @seats
+  // Everything that the table has been shown is true of the secret.
+  claim every entry in @log { entry.clue.is_true_of(@puzzle.secret) }
+
+pub fn Round.new(take dealt: Puzzle, seats: Int, first_turn: Int) -> Round {
+  require 0 <= first_turn < seats
+
+  Round { puzzle: dealt, seats, turn: first_turn }
+}
+
+pub fn Round.allows(self, move: Move) -> Bool {
+  passes = @puzzle.secret.size
+  @winner is none and match move {
+    :ask(needle, step) => needle.is_in_hoop() and 0 <= step < passes
+    :call(recipe) => recipe.size == passes and is_from(@puzzle.rack, recipe)
+  }
+}
+
+// Makes a move for whoever's turn it is. Returns false if the move isn't allowed.
+pub fn Round.play(edit self, move: Move) -> Bool {
+  claim result == (old self).allows(move)
+  claim if not result { identical(self, old self) }
+  claim identical(@puzzle, old @puzzle)
+  claim if old @winner is not none { @winner == old @winner }
+
+  // A call wins if it really brings the circles back, and nothing else wins.
+  claim if result and move is :call(recipe) {
+    @winner == if undoes(recipe, @puzzle.secret, @puzzle.drops) { some(old @turn) } else { none }
+  }
+
+  claim if move is :ask(_, _) { @winner == old @winner }
+
+  // Every other move gives the table one more clue, and passes the turn on.
+  claim if result and @winner is none {
+    @log.size == old @log.size + 1 and @turn == (old @turn + 1) % @seats
+  }
+
+  if not @allows(move) { return false }
+  clue: Clue = match move {
+    :ask(needle, step) => :thread(sew(@puzzle.secret, needle, step))
+    :call(recipe) if recipe == @puzzle.secret => {
+      @winner = @turn
+      return true
+    }
+    :call(recipe) => :tangle(Tangle { call: recipe, lifted: count_lifted(@puzzle.secret, recipe) })
+  }
+
+  @log.push(Entry { seat: @turn, clue })
+  @turn = (@turn + 1) % @seats
+  true
+}
+
+pub fn Round.evidence(self) -> Evidence {
+  claim every clue in result.clues { clue.is_true_of(@puzzle.secret) }
+
+  Evidence { rack: @puzzle.rack, passes: @puzzle.secret.size, clues: @log.map(entry => entry.clue) }
+}
+
+// Each thread takes a point off the prize, so it pays to call early.
+pub fn Round.prize(self) -> Int {
+  threads = @log.count(entry => entry.clue is :thread(_))
+  max(least_prize, points_per_pass * @puzzle.secret.size - threads)
+}
+
+pub fn Round.points(self, seat: Int) -> Int {
+  tangles = @log.count(entry => entry.seat == seat and entry.clue is :tangle(_))
+  (if @winner == seat { @prize() } else { 0 }) - tangle_cost * tangles
+}
