@@ -1,0 +1,78 @@
+// The computer players. All that they're ever given is Evidence, which has no secret in it.
+import random { Rng }
+import ./clues { Clue, Evidence, Eye, sew }
+import ./combs { Pass }
+import ./drops { any_spot }
+import ./levels { recipes }
+import ./point { Point, hoop_radius }
+import ./round { Move }
+
+// A rival will call once it's down to `nerve` recipes, and weighs `ideas` questions before it asks.
+pub table Rival | label: Str | blur: Int | reads_gaps: Bool | nerve: Int | ideas: Int {
+  wren          | "Wren"     | 1500      | false            | 3          | 1
+  heron         | "Heron"    | 700       | false            | 1          | 8
+  magpie        | "Magpie"   | 700       | true             | 2          | 8
+}
+
+// After this many clues a rival will risk one more recipe, so that no round drags on.
+const patience = 8
+
+// A rival weighs a question against no more than this many of its suspects.
+const imagination = 16
+
+// This is how Magpie supposes that everyone else reads a thread.
+const plain_eye = Eye { blur: 700, reads_gaps: false }
+
+data Question { needle: Point, step: Int }
+
+fn Rival.eye(self) -> Eye { Eye { blur: @blur, reads_gaps: @reads_gaps } }
+
+// The recipes that this rival can't rule out.
+pub fn Rival.suspects(self, evidence: Evidence) -> List<List<Pass>> {
+  sift(recipes(evidence.rack, evidence.passes), evidence.clues, @eye())
+}
+
+fn sift(possible: [List<Pass>], seen: [Clue], eye: Eye) -> List<List<Pass>> {
+  // A recipe that all the clues are true of is never ruled out.
+  claim every recipe in possible {
+    if every clue in seen { clue.is_true_of(recipe) } { result.has(recipe) }
+  }
+
+  possible.filter(recipe => seen.all(clue => eye.allows(clue, recipe)))
+}
+
+pub fn Rival.choose(self, evidence: Evidence, edit rng: Rng) -> Move {
+  suspects = @suspects(evidence)
+  if suspects.size <= @nerve + evidence.clues.size / patience {
+    return :call(rng.choice(suspects) else panic("the clues contradict each other"))
+  }
+
+  imagined = rng.sample(suspects, min(suspects.size, imagination))
+  var questions = List<Question>()
+  for _ in 0..@ideas { questions.push(any_question(imagined, edit rng)) }
+  best = questions.max_by(question => @worth(question, imagined)) else panic("a rival has no ideas")
+  :ask(best.needle, best.step)
+}
+
+// A question about one of the passes on which the suspects disagree.
+fn any_question(suspects: [List<Pass>], edit rng: Rng) -> Question {
+  first = suspects[0]
+  steps = List.filled_by(first.size, step => step)
+  open = steps.filter(step => suspects.any(other => other[step] != first[step]))
+  step = rng.choice(open) else panic("the suspects are all the same")
+  Question { needle: any_spot(edit rng, 0.65 * F64(hoop_radius)), step }
+}
+
+// Most rivals want the answer to leave little doubt. Magpie wants to leave the others in doubt too.
+fn Rival.worth(self, question: Question, suspects: [List<Pass>]) -> Int {
+  own_doubt = doubt(question, suspects, @eye())
+  if self == :magpie { doubt(question, suspects, plain_eye) - 2 * own_doubt } else { -own_doubt }
+}
+
+// How many pairs of suspects the answer would fail to tell apart.
+fn doubt(question: Question, suspects: [List<Pass>], eye: Eye) -> Int {
+  suspects.sum(truth => {
+    answer = Clue.thread(sew(truth, question.needle, question.step))
+    suspects.count(other => eye.allows(answer, other))
+  })
+}
