@@ -1,18 +1,21 @@
 // The round drops of ink that a pattern begins as.
 import math { tau }
 import random { Rng }
-import ./point { Point, hoop_radius }
+import ./point { Point, hoop_radius, nearest }
 
 pub const silk_count = 6
 
 // Combs drag ink in from beyond the hoop, so the drops reach past its rim.
-const spread = 1.3 * F64(hoop_radius)
+const spread = 1.35 * F64(hoop_radius)
 const band_width = 950
 const clearance = 60
 
-// The large drops fall first, and the smaller ones fill the gaps that they leave.
-const radii = [4700, 3800, 2850, 1900, 1300, 800]
-const tries_for_each_radius = 250
+const largest = 4400
+const smallest = 420
+const most_drops = 60
+
+// Each drop falls on the roomiest of this many spots, so the later ones fill the gaps.
+const tries = 120
 
 // A drop is a bullseye. `silks` gives the color of each of its bands, from the outside in.
 pub data Drop { center: Point, radius: Int, silks: List<Int> }
@@ -20,22 +23,28 @@ pub data Drop { center: Point, radius: Int, silks: List<Int> }
 // A band's inner radius is the outer radius of the next one.
 pub fn Drop.band_radius(self, band: Int) -> Int { @radius * (@silks.size - band) / @silks.size }
 
-fn Drop.is_clear_of(self, center: Point, radius: Int) -> Bool {
-  not @center.is_within(@radius + radius + clearance, center)
-}
-
 pub fn scatter(edit rng: Rng) -> List<Drop> {
-  var drops: List<Drop> = [bullseye(any_spot(edit rng, spread / 5.0), radii[0], edit rng)]
-  for radius in radii {
-    for _ in 0..tries_for_each_radius {
-      center = any_spot(edit rng, spread)
-      if drops.all(other => other.is_clear_of(center, radius)) {
-        drops.push(bullseye(center, radius, edit rng))
-      }
-    }
+  var drops = List<Drop>()
+  for index in 0..most_drops {
+    // The first few stay near the middle, where the hoop shows them whole.
+    reach = min(spread, 3000.0 + 1100.0 * F64(index))
+    spots = List.filled_by(tries, _ => any_spot(edit rng, reach))
+    center = spots.max_by(spot => room_at(spot, drops)) else panic("no spots were tried")
+    radius = room_at(center, drops)
+    if radius >= smallest { drops.push(bullseye(center, radius, edit rng)) }
   }
 
   drops
+}
+
+// The radius of the largest drop that would fit here.
+fn room_at(spot: Point, drops: [Drop]) -> Int {
+  var room = largest
+  for drop in drops {
+    room = min(room, nearest(spot.distance(drop.center)) - drop.radius - clearance)
+  }
+
+  room
 }
 
 // Every spot within `distance` of the middle of the hoop is as likely as any other.
@@ -46,11 +55,8 @@ pub fn any_spot(edit rng: Rng, distance: F64) -> Point {
 
 // Even silks are light and odd ones are dark. They alternate, so every band stands out.
 fn bullseye(center: Point, radius: Int, edit rng: Rng) -> Drop {
-  first_shade = rng.below(2)
-  var silks = List<Int>()
-  for band in 0..radius.ceil_div(band_width) {
-    silks.push(2 * rng.below(silk_count / 2) + (first_shade + band) % 2)
-  }
-
+  first = rng.below(silk_count)
+  stride = if rng.chance(0.5) { 1 } else { silk_count - 1 }
+  silks = List.filled_by(radius.ceil_div(band_width), band => (first + band * stride) % silk_count)
   Drop { center, radius, silks }
 }

@@ -10,6 +10,8 @@ pub fn Point.squared_distance(self, other: Point) -> Int {
   dx * dx + dy * dy
 }
 
+pub fn Point.distance(self, other: Point) -> F64 { F64(@squared_distance(other)).sqrt() }
+
 pub fn Point.is_within(self, distance: Int, other: Point) -> Bool {
   @squared_distance(other) <= distance * distance
 }
