@@ -18,7 +18,7 @@
 }
 
 /* Two sets of faint lines make the weave of the tablecloth. */
-body {
+body, .worktable {
   color: var(--ink);
   background:
     repeating-linear-gradient(0deg, #7a5c2e0d 0 1px, transparent 1px 4px),
@@ -27,6 +27,41 @@ body {
 }
 
 h1, h2, p { margin: 0 }
+
+h2 {
+  color: var(--faded);
+  font-size: 0.76rem;
+  font-weight: 600;
+  letter-spacing: 0.1em;
+  text-transform: uppercase;
+}
+
+button:where(:not(.primary, .ghost, .plain, .link)) {
+  color: var(--ink);
+  background: #fffdf6;
+  border: 1px solid var(--seam);
+}
+
+button:where(:not(.primary, .ghost, .plain, .link, :disabled):hover) { background: #f7e9c8 }
+
+.aside { color: var(--faded); font-size: 0.92rem; font-weight: 400; line-height: 1.3 }
+
+/* A piece of pale cloth with a running stitch around its edge. */
+.patch {
+  padding: 0.9rem 1.05rem;
+  border-radius: var(--radius);
+  background: var(--paper);
+  outline: 1.5px dashed var(--seam);
+  outline-offset: -6px;
+  box-shadow: 0 1px 3px #3c250f33;
+}
+
+.portrait { flex: none; width: var(--portrait, 2.6rem); height: var(--portrait, 2.6rem) }
+
+.seat-0 { --seat: #b02e26 }
+.seat-1 { --seat: #1c6b5e }
+.seat-2 { --seat: #2d56a6 }
+.seat-3 { --seat: #7a3b8f }
 
 .worktable {
   display: grid;

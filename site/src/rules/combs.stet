@@ -3,6 +3,7 @@
 // A pass divides the cloth into lanes that run beside the tracks of its teeth. A speck slides along
 // its lane and never leaves it, and how far it goes depends only on which lane that is. So sliding
 // it back by the same distance undoes the pass exactly.
+import json { Json }
 import ./point { Point }
 
 // Ink that's right under a tooth is carried this far, whatever the comb.
@@ -33,8 +34,13 @@ pub table Heading | is_vertical: Bool | sign: Int {
 
 pub data Pass { teeth: Teeth, motion: Motion, heading: Heading }
 
+pub Teeth is Json
+pub Motion is Json
+pub Heading is Json
+pub Pass is Json
+
 // A place as one pass sees it.
-pub data Berth { lane: Int, along: Int }
+data Berth { lane: Int, along: Int }
 
 pub fn Pass.label(self) -> Text { "{@teeth.label} {@motion.name} {@heading.name}" }
 

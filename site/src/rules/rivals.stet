@@ -1,4 +1,5 @@
 // The computer players. All that they're ever given is Evidence, which has no secret in it.
+import json { Json }
 import random { Rng }
 import ./clues { Clue, Evidence, Eye, sew }
 import ./combs { Pass }
@@ -13,6 +14,8 @@ pub table Rival | label: Str | blur: Int | reads_gaps: Bool | nerve: Int | ideas
   heron         | "Heron"    | 700       | false            | 1          | 8
   magpie        | "Magpie"   | 700       | true             | 2          | 8
 }
+
+pub Rival is Json
 
 // After this many clues a rival will risk one more recipe, so that no round drags on.
 const patience = 8

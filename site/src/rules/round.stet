@@ -1,4 +1,5 @@
 // One round: whose turn it is, what each move reveals, and what it scores.
+import json { Json }
 import ./clues { Clue, Evidence, Tangle, count_lifted, sew }
 import ./combs { Pass }
 import ./point { Point }
@@ -9,6 +10,7 @@ pub const least_prize = 4
 pub const tangle_cost = 3
 
 pub type Move = ask(needle: Point, step: Int) | call(recipe: List<Pass>)
+pub Move is Json
 
 pub data Entry { seat: Int, clue: Clue }
 

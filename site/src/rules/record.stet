@@ -1,0 +1,42 @@
+// What's saved of a game: who's playing, and enough to play it all again.
+import json { Json }
+import ./game { Game }
+import ./rivals { Rival }
+import ./round { Move }
+
+pub const most_seats = 4
+
+pub data Player is Json { name: Text, rival: Rival? = none }
+
+pub type Event = played(Move) | next_round
+pub Event is Json
+
+pub data Record is Json { seed: Int = 0, players: List<Player> = [], events: List<Event> = [] }
+
+// Returns none if this isn't a game that could have been played.
+pub fn Record.replay(self) -> Game? {
+  if @players.is_empty() or @players.size > most_seats { return none }
+  var replayed = Game(@seed, @players.size)
+  for event in @events {
+    is_allowed = match event {
+      :played(move) => replayed.play(move)
+      :next_round => replayed.next_round()
+    }
+
+    if not is_allowed { return none }
+  }
+
+  replayed
+}
+
+// People sit before rivals, and anyone who gave no name gets one.
+pub fn seating(names: [Text], chosen: [Rival]) -> List<Player> {
+  var players = List<Player>()
+  for seat, name in names {
+    fallback = if names.size == 1 { "You" } else { "Marbler {seat + 1}" }
+    players.push(Player { name: if name.is_blank() { fallback } else { name.trim() } })
+  }
+
+  players
+    + Rival.all.filter(rival => chosen.has(rival)).map(rival => Player { name: rival.label, rival })
+}

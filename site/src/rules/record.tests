@@ -1,0 +1,18 @@
+import ./point { Point }
+
+const alone: List<Player> = [Player { name: "Ada" }]
+
+test "a record that's been through JSON plays the same game again" {
+  secret = Game(5, 1).round.puzzle.secret
+  events: List<Event> = [:played(:ask(Point { x: 9 }, 0)), :played(:call(secret)), :next_round]
+  text = json.encode(Record { seed: 5, players: alone, events })
+  replayed = json.decode<Record>(text).replay() else panic("it was refused")
+  expect replayed.level == :kingfisher and replayed.scores() == [9]
+}
+
+test "a record that breaks the rules is refused" {
+  far_away = Point { x: Int.max_value() }
+  expect Record {}.replay() is none
+  expect Record { players: alone, events: [:next_round] }.replay() is none
+  expect Record { players: alone, events: [:played(:ask(far_away, 0))] }.replay() is none
+}

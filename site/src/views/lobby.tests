@@ -1,0 +1,43 @@
+import test_tabs { css, open_tab }
+
+with test_tabs
+
+test "a game starts with you, Wren and Heron" {
+  tab = open_tab("/")
+  tab.click("Start a new game")
+  expect tab.texts(css(".name")) == ["You", "Wren", "Heron"]
+  expect tab.texts(css(".score")) == ["0", "0", "0"]
+  expect tab.texts(css(".stakes")) == ["Round 1 of 5 · worth 10 points"]
+}
+
+test "friends and rivals share four seats" {
+  tab = open_tab("/")
+  tab.click("Add a friend")
+  expect tab.is_disabled("Add a friend") and tab.is_disabled("Magpie")
+  tab.click("Wren")
+  tab.click("Add a friend")
+  tab.type("Name of marbler 2", "Bo")
+  tab.type("Name of marbler 3", " Cy ")
+  tab.click("Remove marbler 2")
+  tab.click("Magpie")
+  tab.click("Start a new game")
+  expect tab.texts(css(".name")) == ["Marbler 1", "Cy", "Heron", "Magpie"]
+}
+
+test "a game can be resumed after a reload, with the same pattern" {
+  tab = open_tab("/")
+  expect not tab.is_visible("Resume your game")
+  tab.click("Start a new game")
+  first_band = tab.attribute(css(".satin .band:first-child"), "d")
+  tab.reload()
+  tab.click("Resume your game")
+  expect first_band is not none
+    and tab.attribute(css(".satin .band:first-child"), "d") == first_band
+}
+
+test "a saved game that breaks the rules is dropped" {
+  tab = open_tab("/")
+  tab.store(:local, "game", `{"players":[{"name":"Ada"}],"events":["next_round"]}`)
+  tab.click("Resume your game")
+  expect tab.is_visible("Start a new game") and not tab.is_visible("Resume your game")
+}

@@ -1,0 +1,34 @@
+.panel { display: grid; grid-template-columns: minmax(0, 1fr); gap: 0.7rem }
+
+header { display: flex; align-items: center }
+header div { flex: 1 }
+h1 { font-size: 1.8rem; font-weight: 500; font-style: italic; line-height: 1.15 }
+
+.seats { display: flex; gap: 0.4rem; margin: 0; padding: 0 }
+
+.seats li {
+  flex: 1;
+  display: grid;
+  grid-template-columns: auto minmax(0, 1fr);
+  align-items: center;
+  column-gap: 0.45rem;
+  min-width: 0;
+  margin: 0;
+  padding: 0.3rem 0.4rem;
+  border-bottom: 3px solid transparent;
+  border-radius: var(--radius) var(--radius) 0 0;
+  color: var(--seat);
+  line-height: 1.15;
+  transition: background 0.3s, border-color 0.3s;
+}
+
+.seats li[aria-current="true"] { background: var(--paper); border-color: var(--seat) }
+.seats :global(.portrait) { grid-row: span 2 }
+.name { overflow: hidden; text-overflow: ellipsis; white-space: nowrap; font-size: 0.95rem }
+.score { font-size: 1.25rem }
+
+@media (max-width: 480px) {
+  .seats { gap: 0.1rem; --portrait: 1.8rem }
+  .seats li { column-gap: 0.25rem; padding-inline: 0.2rem }
+  h1 { font-size: 1.4rem }
+}
