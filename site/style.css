@@ -76,6 +76,14 @@ button:where(:not(.primary, .ghost, .plain, .link, :disabled):hover) { backgroun
 /* The hoop stays in sight while the rest scrolls, since every control draws on it. */
 .stand { position: sticky; top: 0.75rem }
 
+.hoop {
+  position: relative;
+  aspect-ratio: 1;
+  border-radius: 50%;
+  user-select: none;
+  -webkit-tap-highlight-color: transparent;
+}
+
 @media (max-width: 860px) and (orientation: portrait), (max-width: 640px) {
   .worktable { display: block; padding: 0 0.75rem 1rem }
 

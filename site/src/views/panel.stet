@@ -1,12 +1,16 @@
 // Everything beside the hoop while a game is on.
 import ../rules/levels { Level }
 import ../state/session
+import ./ledger { Ledger }
 import ./portrait { Portrait }
+import ./prompt { Prompt }
 
 pub view Panel() {
   <div class="panel">
     <Heading/>
     <Seats/>
+    <Prompt/>
+    <Ledger/>
   </div>
 }
 

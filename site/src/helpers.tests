@@ -1,0 +1,30 @@
+import json
+import test_tabs { BrowserTab, css, open_tab }
+import ./rules/record { Event, Record, seating }
+import ./rules/rivals { Rival }
+
+// This seed's first secret is a wide pull down and then a wide pull right, which is easy to follow
+// by hand. The teeth are 5600 apart, and one runs through the middle of the hoop.
+pub const seed = 9
+
+pub fn open_game(names: [Text], rivals: List<Rival> = [], events: List<Event> = []) -> BrowserTab {
+  tab = open_tab("/")
+  tab.set_frame_rate(4)
+  tab.store(:local, "game", json.encode(Record { seed, players: seating(names, rivals), events }))
+  tab.click("Resume your game")
+  tab
+}
+
+pub fn sew_from_middle(tab: BrowserTab, pass: Int) {
+  tab.press_in(css(".hoop"), "enter")
+  tab.click("Sew pass {pass}")
+}
+
+pub fn headline(tab: BrowserTab) -> Text { tab.texts(css(".prompt h3")).join("") }
+
+// The first and last points of a drawn line.
+pub fn ends(tab: BrowserTab, selector: Str) -> Text {
+  path = tab.attribute(css(selector), "d") else panic("it isn't a path")
+  points = path.split(' ').list()
+  "{points[1]} to {points[points.size - 1]}"
+}

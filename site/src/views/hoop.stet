@@ -1,0 +1,84 @@
+// The hoop during a game, with everything that's drawn on it.
+import ../picture/marbling
+import ../picture/silks
+import ../rules/point { Point, nearest }
+import ../state/hand
+import ../state/session
+import ./cloth { Satin }
+import ./frame { Frame, Layer, extent }
+import ./threads { Needle, RunningStitch }
+
+// A speck may have come from beyond the hoop, so the picture shrinks until every thread fits.
+live reach = session.current.round.log
+    .flat_map(entry => match entry.clue {
+      :thread(thread) => thread.path.map(place => max(place.x.abs(), place.y.abs()) + 1000)
+      :tangle(_) => []
+    })
+    .max()
+  else 0
+
+live span = max(extent, @reach)
+
+fn prick(event: PointerEvent) {
+  if event.width <= 0.0 { return }
+  scale = 2.0 * F64(@span) / event.width
+  session.place_needle(Point {
+    x: nearest(event.x * scale) - @span,
+    y: nearest(event.y * scale) - @span,
+  })
+}
+
+fn steer(event: KeyEvent) {
+  stride = if event.shift { 100 } else { 700 }
+  (dx, dy) = match event.key {
+    "ArrowLeft" => (-stride, 0)
+    "ArrowRight" => (stride, 0)
+    "ArrowUp" => (0, -stride)
+    "ArrowDown" => (0, stride)
+    "Enter" | " " => (0, 0)
+    else => return
+  }
+
+  event.prevent_default()
+  from = session.needle else Point {}
+  session.place_needle(Point { x: from.x + dx, y: from.y + dy })
+}
+
+pub view Hoop() {
+  live dealt = session.current.round.puzzle
+  live ink = marbling.combed(@dealt.drops, @dealt.secret)
+  live colors = silks.for_level(session.current.level)
+
+  <div
+    class="hoop"
+    class.ready={session.is_persons_turn}
+    role="button"
+    tabindex="0"
+    aria-label="The hoop. The arrow keys move the needle."
+    on.click={prick(event)}
+    on.keydown={steer(event)}
+  >
+    <div class="layers" style.scale="{F64(extent) / F64(@span)}">
+      <Frame><Satin ink={@ink} colors={@colors}/></Frame>
+      <Layer><Needlework/></Layer>
+    </div>
+  </div>
+}
+
+view Needlework() {
+  live log = session.current.round.log
+  live lit = hand.spotlight else (@log.size - 1)
+
+  for index, entry in @log key index {
+    :thread(thread) = entry.clue else continue
+    <RunningStitch
+      thread={thread}
+      seat={entry.seat}
+      is_lit={index == @lit}
+      is_faint={hand.spotlight is not none and index != @lit}
+    />
+  }
+  if session.needle is some(spot) {
+    <Needle key="{spot.x},{spot.y}" spot={spot} seat={session.current.round.turn}/>
+  }
+}

@@ -1,0 +1,12 @@
+/* Its height is steady, so that the rack doesn't move under the pointer as the turns go by. */
+.prompt { display: grid; align-content: space-between; gap: 0.45rem; min-height: 7.8rem }
+
+h3 { margin: 0; font-size: 1.25rem; line-height: 1.25 }
+
+.row { --gap: 0.4rem }
+
+@media (max-width: 480px) {
+  .prompt { font-size: 0.86rem; min-height: 7.4rem }
+  .row { --gap: 0.25rem }
+  button { padding-inline: 0.35rem; font-size: 0.86rem }
+}
