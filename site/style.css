@@ -80,6 +80,7 @@ button:where(:not(.primary, .ghost, .plain, .link, :disabled):hover) { backgroun
   position: relative;
   aspect-ratio: 1;
   border-radius: 50%;
+  outline-offset: -0.8rem;
   user-select: none;
   -webkit-tap-highlight-color: transparent;
 }

@@ -28,3 +28,8 @@ pub fn ends(tab: BrowserTab, selector: Str) -> Text {
   points = path.split(' ').list()
   "{points[1]} to {points[points.size - 1]}"
 }
+
+pub fn lay(tab: BrowserTab, comb: Str, pass: Int) {
+  tab.click(comb)
+  tab.click(css(".slot:nth-child({pass})"))
+}

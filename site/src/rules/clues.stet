@@ -1,5 +1,5 @@
 // The two kinds of clue that the whole table sees: threads and tangles.
-import ./combs { Pass, comb, recipe_is_reversible, uncomb, whole }
+import ./combs { Heading, Pass, comb, recipe_is_reversible, uncomb, whole }
 import ./point { Point }
 
 const legs = 10
@@ -18,6 +18,12 @@ pub data Evidence { rack: List<Pass>, passes: Int, clues: List<Clue> }
 pub fn Thread.start(self) -> Point { @path[0] }
 
 pub fn Thread.end(self) -> Point { @path[legs] }
+
+// False if the thread plainly runs across this heading.
+pub fn Thread.could_follow(self, heading: Heading) -> Bool {
+  (wide, tall) = ((@end().x - @start().x).abs(), (@end().y - @start().y).abs())
+  if heading.is_vertical { tall >= wide } else { wide >= tall }
+}
 
 // The way that a pass carries a speck.
 pub fn trail(pass: Pass, start: Point) -> List<Point> {

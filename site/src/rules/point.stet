@@ -26,4 +26,6 @@ pub fn Point.toward(self, angle: F64, distance: F64) -> Point {
   Point { x: @x + nearest(angle.cos() * distance), y: @y + nearest(angle.sin() * distance) }
 }
 
+pub fn Point.bearing(self, to: Point) -> F64 { F64(to.y - @y).atan2(F64(to.x - @x)) }
+
 pub fn nearest(number: F64) -> Int { number.round().to_int() else panic("not a finite number") }

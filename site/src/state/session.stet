@@ -15,6 +15,7 @@ var history = Record {}
 // Where the player whose turn it is has pushed the needle in.
 pub var needle: Point? = none
 
+pub live seed = @history.seed
 pub live players = @history.players
 pub live mover = player(@current.round.turn)
 pub live is_persons_turn = @phase == :choosing and @mover.rival is none

@@ -4,6 +4,7 @@ import ../picture/silks
 import ../rules/point { Point, nearest }
 import ../state/hand
 import ../state/session
+import ./chalk { Forecast, Tracks }
 import ./cloth { Satin }
 import ./frame { Frame, Layer, extent }
 import ./threads { Needle, RunningStitch }
@@ -60,6 +61,7 @@ pub view Hoop() {
   >
     <div class="layers" style.scale="{F64(extent) / F64(@span)}">
       <Frame><Satin ink={@ink} colors={@colors}/></Frame>
+      if hand.chalked is some(pass) { <Layer is_round={true}><Tracks pass={pass}/></Layer> }
       <Layer><Needlework/></Layer>
     </div>
   </div>
@@ -71,6 +73,9 @@ view Needlework() {
 
   for index, entry in @log key index {
     :thread(thread) = entry.clue else continue
+    if hand.chalked is some(pass) and thread.could_follow(pass.heading) {
+      <Forecast pass={pass} thread={thread}/>
+    }
     <RunningStitch
       thread={thread}
       seat={entry.seat}

@@ -4,12 +4,15 @@ import ../state/session
 import ./ledger { Ledger }
 import ./portrait { Portrait }
 import ./prompt { Prompt }
+import ./rack { Draft, Rack }
 
 pub view Panel() {
   <div class="panel">
     <Heading/>
     <Seats/>
     <Prompt/>
+    <Rack/>
+    <Draft/>
     <Ledger/>
   </div>
 }

@@ -2,13 +2,13 @@
 .thread { fill: none; transition: opacity 0.2s }
 .faint { opacity: 0.2 }
 
-.shade { stroke: #14121f; stroke-width: 320; stroke-dasharray: 1 2; animation: draw 0.6s ease-out }
-.floss { stroke: #fff; stroke-width: 140; stroke-dasharray: 210 260; animation: run 0.9s ease-out }
+.shade { stroke: #14121f; stroke-width: 270; stroke-dasharray: 1 2; animation: draw 0.6s ease-out }
+.floss { stroke: #fff; stroke-width: 125; stroke-dasharray: 140 220; animation: run 0.9s ease-out }
 
 .tip {
   fill: #fff;
   stroke: #14121f;
-  stroke-width: 150;
+  stroke-width: 110;
   paint-order: stroke;
   animation: appear 0.3s 0.5s backwards;
 }

@@ -6,7 +6,7 @@ import ../rules/point { Point }
 // A thread begins at a button that bears the number of its pass, and ends in an arrowhead.
 pub view RunningStitch(thread: Thread, seat: Int, is_lit: Bool, is_faint: Bool) {
   live path = path_through(thread.path)
-  live button = thread.start().toward(bearing(thread.path[1], thread.start()), 520.0)
+  live button = thread.start().toward(thread.path[1].bearing(thread.start()), 520.0)
 
   <g class="thread seat-{seat}" class.faint={is_faint}>
     if is_lit { <Tether from={thread.end()} to={thread.needle}/> }
@@ -18,8 +18,6 @@ pub view RunningStitch(thread: Thread, seat: Int, is_lit: Bool, is_faint: Bool) 
   </g>
 }
 
-fn bearing(from: Point, to: Point) -> F64 { F64(to.y - from.y).atan2(F64(to.x - from.x)) }
-
 // A speck that went nowhere gets a knot, since an arrow would have to point somewhere.
 view Arrowhead(from: Point, to: Point) {
   if from == to {
@@ -27,8 +25,8 @@ view Arrowhead(from: Point, to: Point) {
   } else {
     <path
       class="tip"
-      d="M40 0l-380 -230l90 230l-90 230z"
-      transform="translate({to.x} {to.y}) rotate({bearing(from, to).to_degrees()})"
+      d="M20 0l-280 -200l50 200l-50 200z"
+      transform="translate({to.x} {to.y}) rotate({from.bearing(to).to_degrees()})"
     />
   }
 }

@@ -1,0 +1,97 @@
+// The rack of combs, and the slots in which a recipe is put together.
+import ../picture/marbling { path_through }
+import ../picture/tracks { stripe, teeth, track }
+import ../rules/combs { Heading, Motion, Pass }
+import ../state/hand
+import ../state/session
+
+table arrow(motion: Motion, heading: Heading) -> Str {
+  :zigzag | :down or :up => "⇅"
+  :zigzag | _            => "⇄"
+  _       | :down        => "↓"
+  _       | :up          => "↑"
+  _       | :right       => "→"
+  _       | :left        => "←"
+}
+
+pub view Rack() {
+  live rack = session.current.round.puzzle.rack
+
+  <section aria-label="The rack">
+    <header>
+      <h2>"The rack"</h2>
+      <p class="aside">
+        if hand.chalked is not none
+            and session.current.round.log.any(entry => entry.clue is :thread(_)) {
+          "A thread that fits ends in the middle of its ring."
+        } else {
+          "Pick up a comb to chalk its tracks on the hoop."
+        }
+      </p>
+    </header>
+    for row, passes in @rack.chunks(@rack.size / 2) key row {
+      <div class="shelf">
+        for pass in passes key pass.label() {
+          <button
+            class="plain comb"
+            aria-label={pass.label()}
+            aria-pressed={hand.held == pass}
+            on.click={hand.pick_up(pass)}
+            on.pointerenter={hand.hover(pass)}
+            on.pointerleave={hand.hover(none)}
+          >
+            <Swatch pass={pass}/>
+          </button>
+        }
+      </div>
+    }
+  </section>
+}
+
+pub view Draft() {
+  <section aria-label="Your recipe">
+    <header>
+      <h2>"Your recipe"</h2>
+      <p class="aside">"Each pass crosses the last, and none repeats."</p>
+    </header>
+    <div class="shelf">
+      for step in 0..session.current.round.puzzle.secret.size { <Slot step={step}/> }
+    </div>
+  </section>
+}
+
+view Slot(step: Int) {
+  live laid: Pass? = hand.draft.get(step)
+  live contents = @laid.map(pass => pass.label()) else "empty"
+
+  <button
+    class="plain slot"
+    class.comb={@laid is not none}
+    class.inviting={hand.held is not none}
+    aria-label="Pass {step + 1}: {@contents}"
+    on.click={hand.use_slot(step)}
+  >
+    <span class="ordinal">"{step + 1}"</span>
+    if @laid is some(pass) {
+      <Swatch pass={pass}/>
+    } else if hand.held is not none {
+      "Lay it here"
+    } else {
+      "Empty"
+    }
+  </button>
+}
+
+// What a pass does to straight stripes of ink, with its name.
+pub view Swatch(pass: Pass) {
+  <svg viewBox="-4900 -4900 9800 9800" aria-hidden="true" fill="none" stroke-linejoin="round">
+    for tooth in teeth(pass) {
+      <path d={path_through(track(pass, tooth))} stroke="#b39a6c" stroke-width="200"/>
+    }
+    <path d={path_through(stripe(pass, -1400))} stroke="#27407c" stroke-width="520"/>
+    <path d={path_through(stripe(pass, 1400))} stroke="#b5392c" stroke-width="520"/>
+  </svg>
+  <span class="caption">
+    "{pass.teeth.label} " <span>"{pass.motion.name} {arrow(pass.motion, pass.heading)}"</span>
+  </span>
+}

@@ -1,0 +1,53 @@
+import test_tabs { BrowserTab, css }
+import ../helpers { ends, lay, open_game, sew_from_middle }
+
+with test_tabs
+
+fn slots(tab: BrowserTab) -> List<Text> {
+  [1, 2].map(pass => tab.name_of(css(".slot:nth-child({pass})")))
+}
+
+test "a comb's chalk shows each tooth's track, and which way it's drawn" {
+  tab = open_game(["Ada"])
+  tab.hover("Close pull right")
+  expect tab.count(css(".track")) == 7
+  expect ends(tab, ".track:first-child") == "-10000,-8400 to 10000,-8400"
+  tab.hover("Wide zigzag down")
+  expect tab.count(css(".track")) == 3
+  expect ends(tab, ".track:first-child") == "-5600,10000 to -5600,-10000"
+  tab.hover("Menu")
+  expect tab.count(css(".track")) == 0
+}
+
+test "chalk shows where a comb would have taken a thread's speck" {
+  tab = open_game(["Ada"])
+  sew_from_middle(tab, 1)
+  tab.click("Wide pull down")
+  expect ends(tab, ".forecast path") == ends(tab, ".floss")
+
+  // The speck is 400 from a tooth of this comb, which would carry it 1100 + 2100 × (10 / 14)².
+  tab.click("Close pull down")
+  expect ends(tab, ".forecast path") == "-3200,-261 to -3200,1910"
+  expect tab.attribute(css(".forecast circle"), "cy") == "1910"
+  tab.click("Close pull right")
+  expect tab.count(css(".forecast")) == 0
+}
+
+test "a comb can be laid, moved, replaced and taken back" {
+  tab = open_game(["Ada"])
+  lay(tab, "Wide pull down", 1)
+  lay(tab, "Wide pull down", 2)
+  expect slots(tab) == ["Pass 1: empty", "Pass 2: Wide pull down"]
+  lay(tab, "Close pull right", 2)
+  tab.click("Pass 2: Close pull right")
+  expect slots(tab) == ["Pass 1: empty", "Pass 2: empty"]
+  expect tab.attribute("Close pull right", "aria-pressed") == "true"
+}
+
+test "a lone player's draft outlasts a turn, but a friend doesn't inherit it" {
+  has_friend = each(false, true)
+  tab = if has_friend { open_game(["Ada", "Bo"]) } else { open_game(["Ada"]) }
+  lay(tab, "Wide pull down", 1)
+  sew_from_middle(tab, 2)
+  expect slots(tab)[0] == if has_friend { "Pass 1: empty" } else { "Pass 1: Wide pull down" }
+}
