@@ -14,7 +14,7 @@
   --seam: #bfa983;
   --madder: #a8362a;
   --indigo: #1b2036;
-  --chalk: #ffe45e;
+  --chalk: #fff0a0;
 }
 
 /* Two sets of faint lines make the weave of the tablecloth. */

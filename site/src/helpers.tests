@@ -1,5 +1,6 @@
 import json
 import test_tabs { BrowserTab, css, open_tab }
+import ./rules/game { Game }
 import ./rules/record { Event, Record, seating }
 import ./rules/rivals { Rival }
 
@@ -32,4 +33,20 @@ pub fn ends(tab: BrowserTab, selector: Str) -> Text {
 pub fn lay(tab: BrowserTab, comb: Str, pass: Int) {
   tab.click(comb)
   tab.click(css(".slot:nth-child({pass})"))
+}
+
+pub fn call(tab: BrowserTab, recipe: [Text]) {
+  for step, comb in recipe { lay(tab, comb, step + 1) }
+  tab.click("Call it!")
+}
+
+// The events of a game whose first rounds were each won on the first turn.
+pub fn rounds_won(count: Int) -> List<Event> {
+  var played = Game(seed, 1), events = List<Event>()
+  for _ in 0..count {
+    events.extend([:played(:call(played.round.puzzle.secret)), :next_round])
+    expect played.play(:call(played.round.puzzle.secret)) and played.next_round()
+  }
+
+  events
 }

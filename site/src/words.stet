@@ -1,4 +1,6 @@
 // How the page puts things into words.
+import ./rules/clues { Tangle }
+import ./rules/game { leaders }
 import ./rules/point { Point }
 import ./rules/record { Player }
 
@@ -23,4 +25,27 @@ pub fn journey(path: [Point]) -> Text {
   if millimeters == 0 { return "barely stirred" }
   is_straight = path.all(place => place.x == start.x) or path.all(place => place.y == start.y)
   "{millimeters} mm {way}" + if is_straight { "" } else { ", swaying" }
+}
+
+// What a wrong call gave away.
+pub fn snag(tangle: Tangle) -> Text {
+  wrong = tangle.call.size - tangle.lifted
+  right = listed(List.filled_by(tangle.lifted, index => "{wrong + 1 + index}"))
+  match tangle.lifted {
+    0 => "Pass {wrong} was wrong, so it snagged at once."
+    1 => "Pass {right} lifted cleanly, but pass {wrong} was wrong."
+    else => "Passes {right} lifted cleanly, but pass {wrong} was wrong."
+  }
+}
+
+pub fn outcome(players: [Player], scores: [Int]) -> Text {
+  seats = leaders(scores)
+  names = listed(seats.map(seat => players[seat].name))
+  verb = if seats.size == 1 { "won" } else { "shared" }
+  "{names} {verb} the game, with {scores[seats[0]].with_noun("point")}."
+}
+
+fn listed(items: [Text]) -> Text {
+  if items.size < 2 { return items.join("") }
+  "{items[..items.size - 1].join(", ")} and {items[items.size - 1]}"
 }

@@ -16,8 +16,16 @@ pub fn combed(drops: [Drop], recipe: [Pass]) -> Marbling {
   Marbling { drops, strokes: recipe.map(pass => Stroke { pass, progress: whole }) }
 }
 
-pub fn Marbling.after(self, stroke: Stroke) -> Marbling {
-  Marbling { drops: @drops, strokes: @strokes + [stroke] }
+// The ink once a call has been run this far backward. It's combed just the same whether the call is
+// right or wrong, so the circles only come back because the combs really do bring them back.
+pub fn Marbling.rewound(self, call: [Pass], progress: Int) -> Marbling {
+  var strokes = @strokes, left = progress
+  for pass in reverse call {
+    if left > 0 { strokes.push(Stroke { pass, progress: -min(left, whole) }) }
+    left -= whole
+  }
+
+  Marbling { drops: @drops, strokes }
 }
 
 // Where a speck of a drop is now.

@@ -1,10 +1,13 @@
 // The game that's being played, and what the table is doing just now.
 import storage
+import ../rules/clues { Tangle }
+import ../rules/combs { Pass }
 import ../rules/game { Game }
 import ../rules/point { Point }
 import ../rules/record { Event, Player, Record }
+import ./rewind
 
-pub type Phase = lobby | choosing
+pub type Phase = lobby | choosing | calling | tangled(seat: Int, tangle: Tangle) | won
 
 live saved = storage.slot("game", Record {})
 
@@ -38,11 +41,26 @@ fn open(take opened: Record) {
   @saved.set(opened)
   @history = opened
   @current = replayed
-  @needle = none
-  @phase = :choosing
+  settle()
 }
 
-pub fn leave() { @phase = :lobby }
+// Shows the round as it stands, with nothing under way.
+fn settle() {
+  @needle = none
+  if @current.round.winner is none {
+    rewind.clear()
+    @phase = :choosing
+  } else {
+    rewind.show(@current.round.puzzle.secret)
+    @phase = :won
+  }
+}
+
+pub fn leave() {
+  try_call.stop()
+  rewind.clear()
+  @phase = :lobby
+}
 
 fn save(take event: Event) {
   @history.events.push(event)
@@ -61,4 +79,40 @@ fn sew(step: Int) {
   spot = @needle else return
   @needle = none
   if @current.play(:ask(spot, step)) { save(:played(:ask(spot, step))) }
+}
+
+pub fn call(take recipe: List<Pass>) {
+  if @is_persons_turn { try_call(recipe) }
+}
+
+// A call is saved at once, so that leaving can't take it back. It's only scored once the combs have
+// run, so that the scores don't give the ending away.
+action try_call(recipe: List<Pass>) {
+  skip if running
+
+  if not @current.round.allows(:call(recipe)) { return }
+  save(:played(:call(recipe)))
+  @phase = :calling
+  await rewind.play(recipe)
+  _ = @current.play(:call(recipe))
+  settle()
+  look_at_tangle(@current.round.log.size - 1)
+}
+
+pub fn look_at_tangle(index: Int) {
+  if @phase != :choosing and @phase is not :tangled(_, _) { return }
+  entry = @current.round.log.get(index) else return
+  :tangle(tangle) = entry.clue else return
+  rewind.show(tangle.call)
+  @phase = :tangled(entry.seat, tangle)
+}
+
+pub fn smooth_out() {
+  if @phase is :tangled(_, _) { settle() }
+}
+
+pub fn next_round() {
+  if not @current.next_round() { return }
+  save(:next_round)
+  settle()
 }

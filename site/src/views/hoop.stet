@@ -1,12 +1,11 @@
 // The hoop during a game, with everything that's drawn on it.
 import ../picture/marbling
-import ../picture/silks
 import ../rules/point { Point, nearest }
 import ../state/hand
 import ../state/session
 import ./chalk { Forecast, Tracks }
-import ./cloth { Satin }
-import ./frame { Frame, Layer, extent }
+import ./cloth { Cloth }
+import ./frame { Layer, extent }
 import ./threads { Needle, RunningStitch }
 
 // A speck may have come from beyond the hoop, so the picture shrinks until every thread fits.
@@ -47,8 +46,7 @@ fn steer(event: KeyEvent) {
 
 pub view Hoop() {
   live dealt = session.current.round.puzzle
-  live ink = marbling.combed(@dealt.drops, @dealt.secret)
-  live colors = silks.for_level(session.current.level)
+  live pattern = marbling.combed(@dealt.drops, @dealt.secret)
 
   <div
     class="hoop"
@@ -60,9 +58,9 @@ pub view Hoop() {
     on.keydown={steer(event)}
   >
     <div class="layers" style.scale="{F64(extent) / F64(@span)}">
-      <Frame><Satin ink={@ink} colors={@colors}/></Frame>
+      <Cloth pattern={@pattern} level={session.current.level}/>
       if hand.chalked is some(pass) { <Layer is_round={true}><Tracks pass={pass}/></Layer> }
-      <Layer><Needlework/></Layer>
+      if session.phase == :choosing { <Layer><Needlework/></Layer> }
     </div>
   </div>
 }

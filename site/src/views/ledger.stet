@@ -1,5 +1,5 @@
 // The round's clues in words, newest first.
-import ../rules/clues { Thread }
+import ../rules/clues { Tangle, Thread }
 import ../state/hand
 import ../state/session
 import ../words
@@ -18,7 +18,10 @@ pub view Ledger() {
       for index, entry in reverse @log key index {
         <li class="seat-{entry.seat}">
           <strong>{session.player(entry.seat).name}</strong>
-          if entry.clue is :thread(thread) { <ThreadLine thread={thread} index={index}/> }
+          match entry.clue {
+            :thread(thread) => <ThreadLine thread={thread} index={index}/>
+            :tangle(tangle) => <TangleLine tangle={tangle} index={index}/>
+          }
         </li>
       }
     </ol>
@@ -37,4 +40,13 @@ view ThreadLine(thread: Thread, index: Int) {
   >
     "Pass {thread.step + 1}: {words.journey(thread.path)}"
   </span>
+}
+
+view TangleLine(tangle: Tangle, index: Int) {
+  live called = tangle.call.map(pass => pass.label().lower_ascii()).join(", ")
+
+  <span class="clue">"Called {@called}. {words.snag(tangle)}"</span>
+  if session.phase is :choosing | :tangled(_, _) {
+    <button class="link" on.click={session.look_at_tangle(index)}>"Look again"</button>
+  }
 }

@@ -5,14 +5,19 @@ import ./ledger { Ledger }
 import ./portrait { Portrait }
 import ./prompt { Prompt }
 import ./rack { Draft, Rack }
+import ./replay { Replay }
 
 pub view Panel() {
   <div class="panel">
     <Heading/>
     <Seats/>
     <Prompt/>
-    <Rack/>
-    <Draft/>
+    if session.phase == :choosing {
+      <Rack/>
+      <Draft/>
+    } else {
+      <Replay/>
+    }
     <Ledger/>
   </div>
 }

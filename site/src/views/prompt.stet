@@ -1,26 +1,52 @@
 // The card that says what's happening, and has the buttons for what can be done about it.
+import ../rules/clues { Tangle }
+import ../rules/round { tangle_cost }
 import ../state/session
 import ../words
 
 pub view Prompt() {
   <section class="patch prompt" tabindex="-1">
-    <Question/>
+    <div role="status">
+      match session.phase {
+        :lobby | :choosing => <Turn/>
+        :calling => {
+          <h3>"{session.mover.name} called a recipe"</h3>
+          <p>"The combs run backward, last pass first…"</p>
+        }
+        :tangled(seat, tangle) => <Tangled seat={seat} tangle={tangle}/>
+        :won => <Won/>
+      }
+    </div>
+    <div class="row"><Choices/></div>
   </section>
 }
 
-view Question() {
-  live passes = session.current.round.puzzle.secret.size
+view Turn() {
+  <h3>{words.whose_turn(session.mover)}</h3>
+  if session.needle is none {
+    <p>"Push the needle into any spot in the hoop, or call a recipe."</p>
+  } else {
+    <p>"Follow this speck through which pass? Everyone will see."</p>
+  }
+}
 
-  <div role="status">
-    <h3>{words.whose_turn(session.mover)}</h3>
-    if session.needle is none {
-      <p>"Push the needle into any spot in the hoop, or call the recipe."</p>
-    } else {
-      <p>"Follow this speck through which pass? Everyone will see."</p>
-    }
-  </div>
-  <div class="row">
-    for step in 0..@passes {
+view Tangled(seat: Int, tangle: Tangle) {
+  <h3>"A tangle! {session.player(seat).name} lost {tangle_cost} points"</h3>
+  <p>{words.snag(tangle)}</p>
+}
+
+view Won() {
+  <h3>"Perfect circles! {session.mover.name} won {session.current.round.prize()} points"</h3>
+  if session.current.is_over() {
+    <p class="outcome">{words.outcome(session.players, session.current.scores())}</p>
+  } else {
+    <p>"Every speck is back in its drop."</p>
+  }
+}
+
+view Choices() {
+  if session.is_persons_turn {
+    for step in 0..session.current.round.puzzle.secret.size {
       <button
         class.primary={session.needle is not none}
         disabled={session.needle is none}
@@ -29,5 +55,15 @@ view Question() {
         "Sew pass {step + 1}"
       </button>
     }
-  </div>
+  } else if session.phase is :tangled(_, _) {
+    <button class="primary" autofocus on.click={session.smooth_out()}>
+      "Back to the feathers"
+    </button>
+  } else if session.current.is_over() {
+    <button class="primary" autofocus on.click={session.start(session.players)}>
+      "Play again"
+    </button>
+  } else if session.phase == :won {
+    <button class="primary" autofocus on.click={session.next_round()}>"Next round"</button>
+  }
 }

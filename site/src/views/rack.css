@@ -31,16 +31,18 @@ h2 { white-space: nowrap }
 }
 
 button.comb:hover, .inviting { border-color: var(--ink) }
-.inviting:hover { background: #fff3b8 }
-.comb[aria-pressed="true"] { background: #fff0a0; box-shadow: 0 0 0 2px var(--ink) }
+.inviting:hover { background: var(--chalk) }
+.comb[aria-pressed="true"] { background: var(--chalk); box-shadow: 0 0 0 2px var(--ink) }
 
-svg { flex: none; width: 2.8rem; height: 2.8rem }
+svg { flex: none; width: var(--swatch, 2.8rem); aspect-ratio: 1 }
 .caption span { white-space: nowrap }
+
+.call { height: auto; padding-inline: 0.3rem; line-height: 1.15; white-space: normal }
 
 .ordinal { position: absolute; top: 0.25rem; left: 0.4rem; font-size: 1rem; font-weight: 700 }
 
 @media (max-width: 480px) {
   header { flex-direction: column }
-  svg { width: 2.2rem; height: 2.2rem }
+  svg { width: 2.2rem }
   .comb, .slot { min-height: 3.9rem; font-size: 0.72rem }
 }

@@ -56,6 +56,13 @@ pub view Draft() {
     </header>
     <div class="shelf">
       for step in 0..session.current.round.puzzle.secret.size { <Slot step={step}/> }
+      <button
+        class="primary call"
+        disabled={hand.recipe is none or not session.is_persons_turn}
+        on.click={if hand.recipe is some(recipe) { session.call(recipe) }}
+      >
+        "Call it!"
+      </button>
     </div>
   </section>
 }

@@ -1,0 +1,98 @@
+import test_tabs { BrowserTab, css, wait }
+import ./helpers { call, headline, lay, open_game, rounds_won, seed, sew_from_middle }
+import ./rules/game { Game }
+import ./rules/point { Point }
+
+with test_tabs
+
+const right_call: List<Text> = ["Wide pull down", "Wide pull right"]
+const wrong_call: List<Text> = ["Close pull down", "Wide pull right"]
+
+// How far the first drop's drawn edge strays from its circle.
+fn wobble(tab: BrowserTab) -> F64 {
+  drop = Game(seed, 1).round.puzzle.drops[0]
+  path = tab.attribute(css(".band:first-child"), "d") else panic("no band is drawn")
+  var most = 0.0
+  for pair in path[2..path.size - 1].split(' ') {
+    [x, y] = pair.split(',').list().filter_map(part => part.to_int()) else panic("not a point")
+    most = max(most, (Point { x, y }.distance(drop.center) - F64(drop.radius)).abs())
+  }
+
+  most
+}
+
+test "the right call runs backward, last pass first, into circles, and only then scores" {
+  tab = open_game(["Ada", "Bo"])
+  sew_from_middle(tab, 1)
+  expect wobble(tab) > 1000.0
+  call(tab, right_call)
+  wait(1500ms)
+  expect tab.name_of(css(".replay [aria-current=true]")) == "Wide pull right"
+  expect tab.count(css(".moving-comb")) == 1
+  expect headline(tab) == "Bo called a recipe" and tab.texts(css(".score")) == ["0", "0"]
+
+  wait(5s)
+  expect wobble(tab) < 1.0
+  expect headline(tab) == "Perfect circles! Bo won 9 points"
+  expect tab.texts(css(".score")) == ["0", "9"]
+  tab.click("Next round")
+  expect tab.texts(css(".stakes")) == ["Round 2 of 5 · worth 15 points"]
+  expect tab.count(css(".thread")) == 0 and tab.count(css(".slot.comb")) == 0
+}
+
+test "a wrong call tangles, costs three points and shows the table where it snagged" {
+  tab = open_game(["Ada", "Bo"])
+  feathered = wobble(tab)
+  call(tab, wrong_call)
+  wait(6s)
+  tangled = wobble(tab)
+  expect tangled > 400.0 and tangled != feathered
+  expect headline(tab) == "A tangle! Ada lost 3 points" and tab.texts(css(".score")) == ["-3", "0"]
+  expect tab.texts(css(".verdict")) == ["Pass 1 snagged", "Pass 2 lifted"]
+
+  tab.click("Back to the feathers")
+  expect headline(tab) == "Bo’s turn" and wobble(tab) == feathered
+  expect tab.texts(css(".clue"))
+    == ["Called close pull down, wide pull right. Pass 2 lifted cleanly, but pass 1 was wrong."]
+  tab.click("Look again")
+  expect wobble(tab) == tangled and tab.texts(css(".score")) == ["-3", "0"]
+}
+
+test "half a recipe can't be called" {
+  tab = open_game(["Ada"])
+  lay(tab, "Wide pull right", 2)
+  expect tab.is_disabled("Call it!")
+  lay(tab, "Wide pull down", 1)
+  expect tab.is_enabled("Call it!")
+}
+
+test "leaving in the middle of a call neither takes it back nor counts it twice" {
+  tab = open_game(["Ada", "Bo"])
+  call(tab, wrong_call)
+  wait(1s)
+  if each(true, false) { tab.reload() } else { tab.click("Menu") }
+  tab.click("Resume your game")
+  wait(6s)
+  expect headline(tab) == "Bo’s turn" and tab.texts(css(".score")) == ["-3", "0"]
+}
+
+test "the slider combs the circles back into feathers" {
+  tab = open_game(["Ada"])
+  feathered = wobble(tab)
+  call(tab, right_call)
+  wait(6s)
+  tab.type("Run the combs by hand", "0")
+  wait(1s)
+  expect wobble(tab) == feathered
+}
+
+test "the last round ends the game, and another can begin" {
+  tab = open_game(["Ada", "Bo"], events: rounds_won(4))
+  tab.set_reduced_motion(true)
+  call(tab, ["Fine wave right", "Close wave down", "Wide zigzag right", "Wide wave down"])
+  wait(6s)
+  expect tab.texts(css(".score")) == ["45", "35"]
+  expect tab.is_visible("Ada won the game, with 45 points.")
+  tab.click("Play again")
+  expect tab.texts(css(".score")) == ["0", "0"] and headline(tab) == "Ada’s turn"
+}
