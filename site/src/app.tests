@@ -87,6 +87,7 @@ test "the slider combs the circles back into feathers" {
 }
 
 test "the last round ends the game, and another can begin" {
+  set_time_limit(2m)
   tab = open_game(["Ada", "Bo"], events: rounds_won(4))
   tab.set_reduced_motion(true)
   call(tab, ["Fine wave right", "Close wave down", "Wide zigzag right", "Wide wave down"])

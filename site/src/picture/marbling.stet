@@ -1,43 +1,22 @@
 // The ink at one moment, and the outlines of its bands.
 import math { tau }
-import ../rules/combs { Pass, whole }
+import ../rules/combs { Pass, comb, uncomb }
 import ../rules/drops { Drop }
 import ../rules/point { Point, hoop_radius }
 
 // However far a band is stretched, its edge is traced in steps of at least this many radians.
 const least_turn = 0.001
 
-// A pass that has made some progress. That's negative if it was run backward.
-pub data Stroke { pass: Pass, progress: Int }
-
-pub data Marbling { drops: List<Drop>, strokes: List<Stroke> }
-
-pub fn combed(drops: [Drop], recipe: [Pass]) -> Marbling {
-  Marbling { drops, strokes: recipe.map(pass => Stroke { pass, progress: whole }) }
-}
-
-// The ink once a call has been run this far backward. It's combed just the same whether the call is
-// right or wrong, so the circles only come back because the combs really do bring them back.
-pub fn Marbling.rewound(self, call: [Pass], progress: Int) -> Marbling {
-  var strokes = @strokes, left = progress
-  for pass in reverse call {
-    if left > 0 { strokes.push(Stroke { pass, progress: -min(left, whole) }) }
-    left -= whole
-  }
-
-  Marbling { drops: @drops, strokes }
-}
+// Drops that have been combed by one recipe, and then had another run backward through them. That's
+// done just the same whether or not the two match, so circles only show if they really come back.
+pub data Marbling { drops: List<Drop>, combed_by: List<Pass>, uncombed_by: List<Pass> = [] }
 
 // Where a speck of a drop is now.
-fn Marbling.place_of(self, speck: Point) -> Point {
-  var place = speck
-  for stroke in @strokes { place = stroke.pass.slide(place, stroke.progress) }
+fn Marbling.place_of(self, speck: Point) -> Point { uncomb(@uncombed_by, comb(@combed_by, speck)) }
 
-  place
-}
-
-// The outer edge of a band, clockwise. Inside the hoop, its points are up to `spacing` apart.
-fn Marbling.outline(self, drop: Drop, band: Int, spacing: Int) -> List<Point> {
+// The outer edge of a band, clockwise. Inside the hoop, its points are up to `spacing` apart, both
+// now and once the `coming` pass has been run backward.
+fn Marbling.outline(self, drop: Drop, band: Int, spacing: Int, coming: Pass?) -> List<Point> {
   radius = F64(drop.band_radius(band))
   most_turn = min(0.2, 2.0 * F64(spacing) / radius)
   var last = @place_of(drop.center.toward(0.0, radius))
@@ -45,7 +24,7 @@ fn Marbling.outline(self, drop: Drop, band: Int, spacing: Int) -> List<Point> {
   var angle = 0.0, turn = most_turn / 4.0
   while angle + turn < tau {
     next = @place_of(drop.center.toward(angle + turn, radius))
-    stride = last.distance(next) / (F64(spacing) + beyond_hoop(last) / 2.0)
+    stride = widest_gap(last, next, coming) / (F64(spacing) + beyond_hoop(last) / 2.0)
     if stride <= 1.0 or turn <= least_turn {
       points.push(next)
       last = next
@@ -57,6 +36,11 @@ fn Marbling.outline(self, drop: Drop, band: Int, spacing: Int) -> List<Point> {
   }
 
   points
+}
+
+fn widest_gap(one: Point, other: Point, coming: Pass?) -> F64 {
+  pass = coming else return one.distance(other)
+  max(one.distance(other), pass.backward(one).distance(pass.backward(other)))
 }
 
 fn beyond_hoop(place: Point) -> F64 { max(0.0, place.distance(Point {}) - F64(hoop_radius)) }
@@ -73,14 +57,24 @@ pub fn path_through(points: [Point]) -> Text {
 pub data Band { silk: Int, outer_silk: Int?, edge: List<Point> }
 
 // Every band's outer edge. Filled in this order, each covers the middle of the one before.
-pub fn Marbling.bands(self, spacing: Int) -> List<Band> {
+pub fn Marbling.bands(self, spacing: Int, coming: Pass? = none) -> List<Band> {
   var bands = List<Band>()
   for drop in @drops {
     for band, silk in drop.silks {
       outer_silk = drop.silks.get(band - 1)
-      bands.push(Band { silk, outer_silk, edge: @outline(drop, band, spacing) })
+      bands.push(Band { silk, outer_silk, edge: @outline(drop, band, spacing, coming) })
     }
   }
 
   bands
+}
+
+// The bands partway through a pass. This is quick enough for every frame, which tracing isn't.
+pub fn slid(bands: [Band], moving: Pass?, progress: Int) -> List<Band> {
+  pass = moving else return bands
+  bands.map(band => Band {
+    silk: band.silk,
+    outer_silk: band.outer_silk,
+    edge: band.edge.map(place => pass.slide(place, progress)),
+  })
 }

@@ -13,7 +13,7 @@ fn silk_at(round_drops: [Drop], speck: Point) -> Int? {
 test "stitches lie on ink of their own color, and fill most of the hoop" {
   var rng = random.new(3)
   dealt = Level.all[each(0..5)].deal(edit rng)
-  bands = marbling.combed(dealt.drops, dealt.secret).bands(150)
+  bands = marbling.Marbling { drops: dealt.drops, combed_by: dealt.secret }.bands(150)
   var sewn = 0.0, misplaced = 0.0
   for silk in 0..silk_count {
     for stitch in stitches_of(silk, bands) {

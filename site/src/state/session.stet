@@ -1,4 +1,5 @@
 // The game that's being played, and what the table is doing just now.
+import random
 import storage
 import ../rules/clues { Tangle }
 import ../rules/combs { Pass }
@@ -12,7 +13,7 @@ pub type Phase = lobby | choosing | calling | tangled(seat: Int, tangle: Tangle)
 live saved = storage.slot("game", Record {})
 
 pub var phase = Phase.lobby
-pub var current = Game(Random.below(1_000_000_000), 1)
+pub var current = Game(any_seed(), 1)
 var history = Record {}
 
 // Where the player whose turn it is has pushed the needle in.
@@ -24,11 +25,11 @@ pub live mover = player(@current.round.turn)
 pub live is_persons_turn = @phase == :choosing and @mover.rival is none
 pub live can_resume = not @saved.value.players.is_empty()
 
+fn any_seed() -> Int { Random.below(1_000_000_000) }
+
 pub fn player(seat: Int) -> Player { @players.get(seat) else Player { name: "Nobody" } }
 
-pub fn start(take seated: List<Player>) {
-  open(Record { seed: Random.below(1_000_000_000), players: seated })
-}
+pub fn start(take seated: List<Player>) { open(Record { seed: any_seed(), players: seated }) }
 
 pub fn resume() { open(@saved.value) }
 
@@ -115,4 +116,23 @@ pub fn next_round() {
   if not @current.next_round() { return }
   save(:next_round)
   settle()
+}
+
+// A rival is given only the public evidence, and dice that have nothing to do with the game's seed.
+task play_for_rival {
+  run while @phase == :choosing
+  restart on @history.events.size
+
+  rival = @mover.rival else return
+  @needle = none
+  await sleep(2200ms)
+  var dice = random.new(any_seed())
+  match rival.choose(@current.round.evidence(), edit dice) {
+    :call(recipe) => try_call(recipe)
+    :ask(spot, step) => {
+      @needle = spot
+      await sleep(1s)
+      sew(step)
+    }
+  }
 }

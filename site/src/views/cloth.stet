@@ -1,8 +1,8 @@
 // The ink in the hoop.
-import ../picture/marbling { Marbling, path_through }
+import ../picture/marbling { Band, Marbling, path_through, slid }
 import ../picture/satin { pitch, slant }
 import ../picture/silks { Silk }
-import ../rules/combs { whole }
+import ../rules/combs { Pass, whole }
 import ../rules/levels { Level }
 import ../state/rewind
 import ./frame { Frame, Layer }
@@ -10,30 +10,33 @@ import ./moving_comb { MovingComb }
 
 // A pattern in its hoop, as far as it's been rewound.
 pub view Cloth(pattern: Marbling, level: Level) {
-  live ink = pattern.rewound(rewind.recipe, rewind.progress)
+  live waiting = rewind.recipe.size - rewind.progress / whole
+  live ink = Marbling { ..pattern, uncombed_by: rewind.recipe[@waiting..] }
+  live progress = rewind.progress % whole
+  live is_settled = @progress == 0 and not rewind.is_moving
+  live coming: Pass? = if @is_settled { none } else { rewind.recipe.get(@waiting - 1) }
+  live traced = @ink.bands(if rewind.is_moving { 340 } else { 150 }, coming: @coming)
+  live bands = slid(@traced, @coming, -@progress)
   live colors = silks.for_level(level)
 
   <Frame>
     if rewind.is_moving {
-      <Flowing ink={@ink} colors={@colors}/>
+      <Flowing bands={@bands} colors={@colors}/>
     } else {
-      <Satin ink={@ink} colors={@colors}/>
+      <Satin bands={@bands} colors={@colors}/>
     }
   </Frame>
-  if rewind.step is some(step) {
-    <Layer is_round={true}>
-      <MovingComb pass={rewind.recipe[step]} progress={rewind.progress % whole}/>
-    </Layer>
+  if @progress > 0 and @coming is some(pass) {
+    <Layer is_round={true}><MovingComb pass={pass} progress={@progress}/></Layer>
   }
 }
 
 // Ink at rest, stitch by stitch, over a darker padding.
-view Satin(ink: Marbling, colors: List<Silk>) {
-  live bands = ink.bands(150)
-  live skeins = satin.embroider(@bands)
+view Satin(bands: List<Band>, colors: List<Silk>) {
+  live skeins = satin.embroider(bands)
 
   <g class="satin" stroke-linecap="round">
-    for index, band in @bands key index {
+    for index, band in bands key index {
       silk = colors[band.silk]
       <path
         class="band"
@@ -59,9 +62,7 @@ view Satin(ink: Marbling, colors: List<Silk>) {
 }
 
 // There are too many stitches to lay for every frame, so moving ink has stripes at the same slant.
-view Flowing(ink: Marbling, colors: List<Silk>) {
-  live bands = ink.bands(300)
-
+view Flowing(bands: List<Band>, colors: List<Silk>) {
   for index, silk in colors key index {
     <pattern
       id="silk-{index}"
@@ -79,7 +80,7 @@ view Flowing(ink: Marbling, colors: List<Silk>) {
     </pattern>
   }
   <g class="flowing">
-    for index, band in @bands key index {
+    for index, band in bands key index {
       <path d="{path_through(band.edge)}Z" fill="url(#silk-{band.silk})"/>
     }
   </g>

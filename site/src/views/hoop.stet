@@ -1,5 +1,5 @@
 // The hoop during a game, with everything that's drawn on it.
-import ../picture/marbling
+import ../picture/marbling { Marbling }
 import ../rules/point { Point, nearest }
 import ../state/hand
 import ../state/session
@@ -46,7 +46,7 @@ fn steer(event: KeyEvent) {
 
 pub view Hoop() {
   live dealt = session.current.round.puzzle
-  live pattern = marbling.combed(@dealt.drops, @dealt.secret)
+  live pattern = Marbling { drops: @dealt.drops, combed_by: @dealt.secret }
 
   <div
     class="hoop"

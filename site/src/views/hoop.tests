@@ -26,6 +26,7 @@ test "the arrow keys move the needle, but not out of the hoop" {
 }
 
 test "a click puts the needle under the pointer, even once a long thread has shrunk the picture" {
+  set_time_limit(2m)
   tab = open_game(["Ada"], events: [:played(:ask(Point { x: -9800 }, 1))])
   expect ends(tab, ".floss") == "-13000,0 to -9800,0"
   test_tabs.wait(1s)

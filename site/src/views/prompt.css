@@ -5,6 +5,17 @@ h3 { margin: 0; font-size: 1.25rem; line-height: 1.25 }
 
 .row { --gap: 0.4rem }
 
+.banter {
+  flex: 1;
+  display: flex;
+  align-items: center;
+  gap: 0.4rem;
+  color: var(--seat);
+  font-style: italic;
+  line-height: 1.1;
+  --portrait: 2rem;
+}
+
 @media (max-width: 480px) {
   .prompt { font-size: 0.86rem; min-height: 7.4rem }
   .row { --gap: 0.25rem }

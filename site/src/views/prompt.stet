@@ -1,8 +1,10 @@
 // The card that says what's happening, and has the buttons for what can be done about it.
+import ../banter { Mood, remark }
 import ../rules/clues { Tangle }
 import ../rules/round { tangle_cost }
 import ../state/session
 import ../words
+import ./portrait { Portrait }
 
 pub view Prompt() {
   <section class="patch prompt" tabindex="-1">
@@ -17,16 +19,28 @@ pub view Prompt() {
         :won => <Won/>
       }
     </div>
-    <div class="row"><Choices/></div>
+    <div class="row"><Choices/><Banter/></div>
   </section>
 }
 
 view Turn() {
   <h3>{words.whose_turn(session.mover)}</h3>
-  if session.needle is none {
+  if not session.is_persons_turn {
+    <LatestThread/>
+  } else if session.needle is none {
     <p>"Push the needle into any spot in the hoop, or call a recipe."</p>
   } else {
     <p>"Follow this speck through which pass? Everyone will see."</p>
+  }
+}
+
+view LatestThread() {
+  if session.current.round.log.last() is some(entry) and entry.clue is :thread(thread) {
+    <p>
+      "{session.player(entry.seat).name} sewed pass {thread.step + 1}: {words.journey(thread.path)}."
+    </p>
+  } else {
+    <p>"Try out the combs while you wait."</p>
   }
 }
 
@@ -66,4 +80,21 @@ view Choices() {
   } else if session.phase == :won {
     <button class="primary" autofocus on.click={session.next_round()}>"Next round"</button>
   }
+}
+
+view Banter() {
+  live cue: (Int, Mood) = match session.phase {
+    :lobby | :choosing => (session.current.round.turn, :thinking)
+    :calling => (session.current.round.turn, :calling)
+    :tangled(seat, _) => (seat, :tangled)
+    :won => (session.current.round.turn, :winning)
+  }
+
+  (seat, mood) = @cue
+  rival = session.player(seat).rival else return
+
+  <p class="banter seat-{seat}">
+    <Portrait rival={rival}/>
+    <q>{remark(rival, mood, session.current.round.log.size + 2 * Int(session.current.level))}</q>
+  </p>
 }

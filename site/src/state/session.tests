@@ -1,0 +1,86 @@
+import test_tabs { BrowserTab, css, wait }
+import ../helpers { headline, lay, open_game, rounds_won, sew_from_middle }
+
+with test_tabs
+
+test "rivals take their turns in order, and nobody can move for them" {
+  tab = open_game([""], rivals: [:wren, :heron], events: rounds_won(1))
+  expect headline(tab) == "Wren’s turn" and tab.count(css(".banter")) == 1
+  tab.press_in(css(".hoop"), "enter")
+  for step, comb in ["Close pull up", "Wide pull left", "Wide zigzag up"] {
+    lay(tab, comb, step + 1)
+  }
+
+  expect tab.count(css(".needle")) == 0 and tab.is_disabled("Call it!")
+
+  wait(2500ms)
+  expect tab.count(css(".needle.seat-1")) == 1 and not tab.is_visible("Sew pass 1")
+  wait(20s)
+  expect tab.texts(css(".ledger strong")) == ["Heron", "Wren"]
+  expect headline(tab) == "Your turn"
+    and tab.is_enabled("Call it!")
+    and tab.is_visible("Sew pass 1")
+}
+
+test "a rival waits while the menu is open, and then moves once" {
+  tab = open_game([""], rivals: [:heron], events: rounds_won(1))
+  wait(2500ms)
+  tab.click("Menu")
+  wait(2s)
+  tab.click("Resume your game")
+  expect headline(tab) == "Heron’s turn" and tab.count(css(".needle")) == 0
+  wait(20s)
+  expect tab.texts(css(".ledger strong")) == ["Heron"]
+}
+
+test "a revealing question hands a rival the answer" {
+  // These leave one doubt, whether the first pull was wide or close. The next thread settles it.
+  asked: List<Event> = [
+    :played(:ask(Point { y: 2800 }, 1)),
+    :played(:ask(Point { y: 5600 }, 1)),
+    :played(:ask(Point { x: 8800 }, 0)),
+    :played(:ask(Point { x: 8800 }, 0)),
+  ]
+  tab = open_game([""], rivals: [:heron], events: asked)
+  sew_from_middle(tab, 1)
+  wait(9s)
+  expect headline(tab) == "Perfect circles! Heron won 5 points"
+  expect tab.texts(css(".score")) == ["0", "5"]
+}
+
+test "two tabs on one game each carry on, and the later move is the one that's saved" {
+  first = open_game(["Ada", "Bo"])
+  second = test_tabs.open_tab("/")
+  second.click("Resume your game")
+  sew_from_middle(first, 1)
+  sew_from_middle(second, 2)
+  expect first.texts(css(".clue")) == ["Pass 1: 3 mm down"]
+  first.reload()
+  first.click("Resume your game")
+  expect first.texts(css(".clue")) == ["Pass 2: 32 mm right"]
+}
+
+test "someone who only dawdles sees the rivals play a whole game out" {
+  set_time_limit(3m)
+  tab = open_game([""], rivals: [:wren, :heron, :magpie])
+  tab.set_frame_rate(1)
+  for _ in 0..200 {
+    if tab.is_visible("Play again") { break }
+    carry_on(tab)
+    wait(5s)
+  }
+
+  expect tab.is_visible("Play again") and tab.texts(css(".score"))[0] == "0"
+}
+
+fn carry_on(tab: BrowserTab) {
+  if tab.is_visible("Sew pass 1") { sew_from_middle(tab, 1) }
+  for button in ["Back to the feathers", "Next round"] {
+    if tab.is_visible(button) { tab.click(button) }
+  }
+}
+
+test "nothing that's pressed at random breaks the page" {
+  set_time_limit(3m)
+  open_game(["Ada", "Bo"], rivals: [:wren]).run_random_steps(80)
+}
