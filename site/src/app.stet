@@ -1,12 +1,20 @@
 // The page: the hoop on one side, and either the lobby or the game's controls on the other.
 import ./state/session
+import ./views/help { Help }
 import ./views/hoop { Hoop }
 import ./views/lobby { Lobby }
 import ./views/panel { Panel }
+import ./views/sampler { Sampler }
 
 view Page() {
   <main class="worktable light">
-    <div class="stand"><Hoop/></div>
-    if session.phase == :lobby { <Lobby/> } else { <Panel/> }
+    if session.phase == :lobby {
+      <div class="stand"><Sampler/></div>
+      <Lobby/>
+    } else {
+      <div class="stand"><Hoop/></div>
+      <Panel/>
+    }
+    if session.is_help_open { <Help/> }
   </main>
 }

@@ -13,7 +13,8 @@ pub type Phase = lobby | choosing | calling | tangled(seat: Int, tangle: Tangle)
 live saved = storage.slot("game", Record {})
 
 pub var phase = Phase.lobby
-pub var current = Game(any_seed(), 1)
+pub var current = Game(0, 1)
+pub var is_help_open = false
 var history = Record {}
 
 // Where the player whose turn it is has pushed the needle in.
@@ -62,6 +63,8 @@ pub fn leave() {
   rewind.clear()
   @phase = :lobby
 }
+
+pub fn show_help(is_open: Bool) { @is_help_open = is_open }
 
 fn save(take event: Event) {
   @history.events.push(event)
@@ -120,7 +123,7 @@ pub fn next_round() {
 
 // A rival is given only the public evidence, and dice that have nothing to do with the game's seed.
 task play_for_rival {
-  run while @phase == :choosing
+  run while @phase == :choosing and not @is_help_open
   restart on @history.events.size
 
   rival = @mover.rival else return

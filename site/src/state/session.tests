@@ -33,6 +33,16 @@ test "a rival waits while the menu is open, and then moves once" {
   expect tab.texts(css(".ledger strong")) == ["Heron"]
 }
 
+test "a rival waits while the rules are being read" {
+  tab = open_game([""], rivals: [:heron], events: rounds_won(1))
+  tab.click("How to play")
+  wait(20s)
+  tab.click("Got it")
+  expect headline(tab) == "Heron’s turn"
+  wait(4s)
+  expect headline(tab) == "Your turn"
+}
+
 test "a revealing question hands a rival the answer" {
   // These leave one doubt, whether the first pull was wide or close. The next thread settles it.
   asked: List<Event> = [

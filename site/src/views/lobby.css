@@ -5,7 +5,7 @@ h1 em { color: var(--madder) }
 
 .pitch { font-size: 1.15rem; line-height: 1.45 }
 
-.row button { height: 2.9rem; padding-inline: 1.3rem; font-size: 1.15rem }
+.row button { height: 2.9rem; padding-inline: 1rem; font-size: 1.1rem }
 
 .people { display: grid; gap: 0.5rem }
 .person { display: flex; align-items: center; gap: 0.6rem; color: var(--seat) }

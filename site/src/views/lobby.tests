@@ -1,4 +1,4 @@
-import test_tabs { css, open_tab }
+import test_tabs { css, open_tab, wait }
 
 with test_tabs
 
@@ -40,4 +40,14 @@ test "a saved game that breaks the rules is dropped" {
   tab.store(:local, "game", `{"players":[{"name":"Ada"}],"events":["next_round"]}`)
   tab.click("Resume your game")
   expect tab.is_visible("Start a new game") and not tab.is_visible("Resume your game")
+}
+
+test "starting a game in the middle of the demonstration leaves the ink at rest" {
+  tab = open_tab("/")
+  tab.set_frame_rate(4)
+  wait(5500ms)
+  expect tab.count(css(".moving-comb")) == 1
+  tab.click("Start a new game")
+  wait(1s)
+  expect tab.count(css(".moving-comb")) == 0 and tab.count(css(".satin")) == 1
 }

@@ -32,6 +32,7 @@ view Heading() {
         "Round {Int(@level) + 1} of {Level.all.size} · worth {session.current.round.prize()} points"
       </p>
     </div>
+    <button class="ghost small" on.click={session.show_help(true)}>"How to play"</button>
     <button class="ghost small" on.click={session.leave()}>"Menu"</button>
   </header>
 }

@@ -1,0 +1,43 @@
+// How to play.
+import widgets/dialog
+import ../rules/round { least_prize, points_per_pass, tangle_cost }
+import ../state/session
+
+pub view Help() {
+  <dialog.Dialog class="help" aria-label="The rules" on.close={session.show_help(false)}>
+    <h3 tabindex="-1" autofocus>"Name the secret passes, in order"</h3>
+    <p>
+      "Round drops were combed by a few passes from the rack. Each pass crossed the one before, "
+      "and none was used twice. On your turn, either sew or call."
+    </p>
+    <dl>
+      <dt>"Sew"</dt>
+      <dd>
+        "Push the needle into the hoop, and choose a pass. A running stitch shows how that speck "
+        "moved during it, from the numbered button to the arrow. Everyone sees it."
+      </dd>
+      <dt>"Think"</dt>
+      <dd>
+        "Pick up a comb at any time. Its tracks are chalked in white, and a yellow ring shows "
+        "where it would have taken each thread’s speck. Ink goes furthest under a tooth."
+      </dd>
+      <dt>"Call"</dt>
+      <dd>
+        "Lay a comb in each slot, and call it. If the circles come back, you win the round. If "
+        "they tangle, you lose {tangle_cost} points, and everyone sees which pass snagged."
+      </dd>
+      <dt>"Score"</dt>
+      <dd>
+        "A round is worth {points_per_pass} points a pass. Each thread takes one off, down to "
+        "{least_prize}. The most points after five rounds wins."
+      </dd>
+      <dt>"Be sly"</dt>
+      <dd>
+        "You can often read the last pass from the feathers for free, since their points lie on "
+        "its tracks. The dotted gap between a thread and its needle was made by the later passes. "
+        "And a thread on a track that several combs share tells your rivals little."
+      </dd>
+    </dl>
+    <button class="primary" on.click={session.show_help(false)}>"Got it"</button>
+  </dialog.Dialog>
+}
