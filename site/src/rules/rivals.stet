@@ -46,7 +46,7 @@ fn sift(possible: [List<Pass>], seen: [Clue], eye: Eye) -> List<List<Pass>> {
 
 pub fn Rival.choose(self, evidence: Evidence, edit rng: Rng) -> Move {
   suspects = @suspects(evidence)
-  if suspects.size <= @nerve + evidence.clues.size / patience {
+  if @dares(suspects.size, evidence) {
     return :call(rng.choice(suspects) else panic("the clues contradict each other"))
   }
 
@@ -57,12 +57,18 @@ pub fn Rival.choose(self, evidence: Evidence, edit rng: Rng) -> Move {
   :ask(best.needle, best.step)
 }
 
-// A question about one of the passes on which the suspects disagree.
+fn Rival.dares(self, suspects: Int, evidence: Evidence) -> Bool {
+  // Heron likes to check its work, so it waits for a clue more than there are passes.
+  if self == :heron and evidence.clues.size <= evidence.passes { return false }
+  suspects <= @nerve + evidence.clues.size / patience
+}
+
+// A question about one of the passes on which the suspects disagree, or else about the last.
 fn any_question(suspects: [List<Pass>], edit rng: Rng) -> Question {
   first = suspects[0]
   steps = List.filled_by(first.size, step => step)
   open = steps.filter(step => suspects.any(other => other[step] != first[step]))
-  step = rng.choice(open) else panic("the suspects are all the same")
+  step = rng.choice(open) else (first.size - 1)
   Question { needle: any_spot(edit rng, 0.65 * F64(hoop_radius)), step }
 }
 

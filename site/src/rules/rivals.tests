@@ -35,3 +35,14 @@ test "Magpie needs the fewest clues, and Wren the most" {
 
   expect magpie < heron < wren
 }
+
+test "given the whole answer at once, Magpie pounces but Heron checks" {
+  rack = Level.fledgling.rack()
+  secret = [rack[0], rack[4]]
+  seen = [0, 1].map(step => Clue.thread(sew(secret, Point { x: 7400, y: 4200 }, step)))
+  evidence = Evidence { rack: secret, passes: 2, clues: seen }
+  var rng = random.new(1)
+  expect Rival.heron.suspects(evidence) == [secret]
+  expect Rival.heron.choose(evidence, edit rng) is :ask(_, _)
+  expect Rival.magpie.choose(evidence, edit rng) == :call(secret)
+}
