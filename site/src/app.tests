@@ -34,7 +34,7 @@ test "the right call runs backward, last pass first, into circles, and only then
   wait(5s)
   expect wobble(tab) < 1.0
   expect headline(tab) == "Perfect circles! Bo won 9 points"
-  expect tab.texts(css(".score")) == ["0", "9"]
+  expect tab.texts(css(".score")) == ["0", "9"] and tab.texts(css(".taker")) == ["Bo +9"]
   tab.click("Next round")
   expect tab.texts(css(".stakes")) == ["Round 2 of 5 · worth 15 points"]
   expect tab.count(css(".thread")) == 0 and tab.count(css(".slot.comb")) == 0
@@ -94,6 +94,7 @@ test "the last round ends the game, and another can begin" {
   wait(6s)
   expect tab.texts(css(".score")) == ["45", "35"]
   expect tab.is_visible("Ada won the game, with 45 points.")
+  expect tab.texts(css(".taker")) == ["Ada +10", "Bo +15", "Ada +15", "Bo +20", "Ada +20"]
   tab.click("Play again")
   expect tab.texts(css(".score")) == ["0", "0"] and headline(tab) == "Ada’s turn"
 }

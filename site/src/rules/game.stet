@@ -5,8 +5,7 @@ import ./round { Move, Round }
 
 pub type Game {
   seed: Int,
-  // Each seat's points from the rounds before this one.
-  banked: List<Int>,
+  earlier: List<Round> = [],
   pub readonly level: Level,
   pub readonly round: Round,
 }
@@ -15,7 +14,7 @@ pub fn Game.new(seed: Int, seats: Int) -> Game {
   require seats > 0
 
   level = Level.all[0]
-  Game { seed, banked: List.filled(seats, 0), level, round: deal(seed, level, seats) }
+  Game { seed, level, round: deal(seed, level, seats) }
 }
 
 // The seats take turns to go first.
@@ -27,7 +26,16 @@ fn deal(seed: Int, level: Level, seats: Int) -> Round {
 pub fn Game.play(edit self, move: Move) -> Bool { @round.play(move) }
 
 pub fn Game.scores(self) -> List<Int> {
-  List.filled_by(@banked.size, seat => @banked[seat] + @round.points(seat))
+  List.filled_by(
+    @round.seats,
+    seat => @earlier.sum(past => past.points(seat)) + @round.points(seat),
+  )
+}
+
+// Returns none until this level has been won.
+pub fn Game.finished_round(self, level: Level) -> Round? {
+  if level == @level and @round.winner is not none { return @round }
+  @earlier.get(Int(level))
 }
 
 pub fn Game.is_over(self) -> Bool { @round.winner is not none and @level == Level.all.last() }
@@ -36,9 +44,9 @@ pub fn Game.is_over(self) -> Bool { @round.winner is not none and @level == Leve
 pub fn Game.next_round(edit self) -> Bool {
   if @round.winner is none { return false }
   next = Level.all.get(Int(@level) + 1) else return false
-  @banked = @scores()
+  @earlier.push(@round)
   @level = next
-  @round = deal(@seed, next, @banked.size)
+  @round = deal(@seed, next, @round.seats)
   true
 }
 

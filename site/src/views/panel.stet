@@ -1,6 +1,7 @@
 // Everything beside the hoop while a game is on.
 import ../rules/levels { Level }
 import ../state/session
+import ./gallery { Gallery }
 import ./ledger { Ledger }
 import ./portrait { Portrait }
 import ./prompt { Prompt }
@@ -18,7 +19,7 @@ pub view Panel() {
     } else {
       <Replay/>
     }
-    <Ledger/>
+    if session.phase == :won { <Gallery/> } else { <Ledger/> }
   </div>
 }
 

@@ -3,6 +3,8 @@
 
 h3 { margin: 0; font-size: 1.25rem; line-height: 1.25 }
 
+.outcome { color: var(--madder); font-size: 1.5rem }
+
 .row { --gap: 0.4rem }
 
 .banter {

@@ -50,10 +50,13 @@ view Tangled(seat: Int, tangle: Tangle) {
 }
 
 view Won() {
-  <h3>"Perfect circles! {session.mover.name} won {session.current.round.prize()} points"</h3>
+  live news = "Perfect circles! {session.mover.name} won {session.current.round.prize()} points"
+
   if session.current.is_over() {
-    <p class="outcome">{words.outcome(session.players, session.current.scores())}</p>
+    <h3 class="outcome">{words.outcome(session.players, session.current.scores())}</h3>
+    <p>"{@news} in the last round."</p>
   } else {
+    <h3>{@news}</h3>
     <p>"Every speck is back in its drop."</p>
   }
 }
