@@ -32,7 +32,7 @@ test "the right call runs backward, last pass first, into circles, and only then
   expect headline(tab) == "Bo called a recipe" and tab.texts(css(".score")) == ["0", "0"]
 
   wait(5s)
-  expect wobble(tab) < 1.0
+  expect wobble(tab) < 1.0 and tab.count(css(".strand")) == 0
   expect headline(tab) == "Perfect circles! Bo won 9 points"
   expect tab.texts(css(".score")) == ["0", "9"] and tab.texts(css(".taker")) == ["Bo +9"]
   tab.click("Next round")
@@ -46,7 +46,7 @@ test "a wrong call tangles, costs three points and shows the table where it snag
   call(tab, wrong_call)
   wait(6s)
   tangled = wobble(tab)
-  expect tangled > 400.0 and tangled != feathered
+  expect tangled > 400.0 and tangled != feathered and tab.count(css(".strand")) > 0
   expect headline(tab) == "A tangle! Ada lost 3 points" and tab.texts(css(".score")) == ["-3", "0"]
   expect tab.texts(css(".verdict")) == ["Pass 1 snagged", "Pass 2 lifted"]
 

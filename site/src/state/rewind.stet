@@ -11,6 +11,7 @@ pub var recipe: List<Pass> = []
 pub var progress = 0
 
 var is_playing = false
+pub live is_at_end = @progress == @recipe.size * whole
 pub live is_moving = @is_playing or scrub.running
 
 // The step whose comb is partway across the hoop.

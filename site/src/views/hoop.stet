@@ -2,10 +2,12 @@
 import ../picture/marbling { Marbling }
 import ../rules/point { Point, nearest }
 import ../state/hand
+import ../state/rewind
 import ../state/session
 import ./chalk { Forecast, Tracks }
 import ./cloth { Cloth }
 import ./frame { Layer, extent }
+import ./snarl { Snarl }
 import ./threads { Needle, RunningStitch }
 
 // A speck may have come from beyond the hoop, so the picture shrinks until every thread fits.
@@ -61,6 +63,9 @@ pub view Hoop() {
       <Cloth pattern={@pattern} level={session.current.level}/>
       if hand.chalked is some(pass) { <Layer is_round={true}><Tracks pass={pass}/></Layer> }
       if session.phase == :choosing { <Layer><Needlework/></Layer> }
+      if session.phase is :tangled(seat, _) and rewind.is_at_end {
+        <Layer><Snarl level={session.current.level} seed={seat + session.current.round.log.size}/></Layer>
+      }
     </div>
   </div>
 }
