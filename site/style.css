@@ -65,7 +65,7 @@ button:where(:not(.primary, .ghost, .plain, .link, :disabled):hover) { backgroun
 
 .worktable {
   display: grid;
-  grid-template-columns: minmax(0, calc(100dvh - 1.5rem)) minmax(26rem, 33rem);
+  grid-template-columns: minmax(0, calc(100dvh - 1.5rem)) clamp(24rem, 41vw, 33rem);
   justify-content: center;
   align-items: start;
   gap: clamp(1rem, 2.5vw, 3rem);
@@ -86,6 +86,8 @@ button:where(:not(.primary, .ghost, .plain, .link, :disabled):hover) { backgroun
 }
 
 @media (max-width: 860px) and (orientation: portrait), (max-width: 640px) {
+  :root:has(.panel) { scroll-padding-top: min(100vw, 47dvh) }
+  .stand:has(+ .lobby) { position: static }
   .worktable { display: block; padding: 0 0.75rem 1rem }
 
   .stand {

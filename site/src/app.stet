@@ -7,7 +7,14 @@ import ./views/panel { Panel }
 import ./views/sampler { Sampler }
 
 view Page() {
-  <main class="worktable light">
+  // On a phone, the button that begins a game is far down the page.
+  task return_to_top {
+    run while session.phase != :lobby
+
+    Window.scroll_to("worktable")
+  }
+
+  <main id="worktable" class="worktable light">
     if session.phase == :lobby {
       <div class="stand"><Sampler/></div>
       <Lobby/>

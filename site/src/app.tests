@@ -98,3 +98,16 @@ test "the last round ends the game, and another can begin" {
   tab.click("Play again")
   expect tab.texts(css(".score")) == ["0", "0"] and headline(tab) == "Ada’s turn"
 }
+
+test "the fullest table and rack fit a small phone, with the heading clear of the hoop" {
+  set_time_limit(2m)
+  tab = open_game(["Wilhelmina W", "Bartholomew", "Cy", "Di"], events: rounds_won(3))
+  tab.resize(340, 640)
+  tab.click("Menu")
+  tab.click("Resume your game")
+  wait(1s)
+  expect not tab.overflows_horizontally(css("html"))
+    and not tab.overflows_horizontally(css(".panel"))
+  hoop = tab.bounding_box(css(".hoop"))
+  expect tab.bounding_box(css("h1")).y >= hoop.y + hoop.height
+}

@@ -43,6 +43,12 @@ task tidy_up {
 
   @draft = Map()
   @held = none
+}
+
+// The rack and the clues can go from under the pointer, and then nothing says that it has left.
+task forget_pointer {
+  restart on session.phase
+
   @hovered = none
   @spotlight = none
 }
@@ -52,6 +58,7 @@ pub fn light(clue: Int?) { @spotlight = clue }
 pub fn hover(pass: Pass?) { @hovered = pass }
 
 pub fn pick_up(pass: Pass) {
+  @hovered = none
   @held = if @held == pass { none } else { some(pass) }
 }
 

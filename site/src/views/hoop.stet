@@ -64,7 +64,9 @@ pub view Hoop() {
       if hand.chalked is some(pass) { <Layer is_round={true}><Tracks pass={pass}/></Layer> }
       if session.phase == :choosing { <Layer><Needlework/></Layer> }
       if session.phase is :tangled(seat, _) and rewind.is_at_end {
-        <Layer><Snarl level={session.current.level} seed={seat + session.current.round.log.size}/></Layer>
+        <Layer>
+          <Snarl level={session.current.level} seed={seat + session.current.round.log.size}/>
+        </Layer>
       }
     </div>
   </div>

@@ -27,7 +27,7 @@ h1 { font-size: 1.8rem; font-weight: 500; font-style: italic; line-height: 1.15 
 .name { overflow: hidden; text-overflow: ellipsis; white-space: nowrap; font-size: 0.95rem }
 .score { font-size: 1.25rem }
 
-@media (max-width: 480px) {
+@media (max-width: 1180px) {
   .seats { gap: 0.1rem; --portrait: 1.8rem }
   .seats li { column-gap: 0.25rem; padding-inline: 0.2rem }
   h1 { font-size: 1.4rem }

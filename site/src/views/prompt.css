@@ -18,7 +18,7 @@ h3 { margin: 0; font-size: 1.25rem; line-height: 1.25 }
   --portrait: 2rem;
 }
 
-@media (max-width: 480px) {
+@media (max-width: 1180px) {
   .prompt { font-size: 0.86rem; min-height: 7.4rem }
   .row { --gap: 0.25rem }
   button { padding-inline: 0.35rem; font-size: 0.86rem }

@@ -41,8 +41,12 @@ svg { flex: none; width: var(--swatch, 2.8rem); aspect-ratio: 1 }
 
 .ordinal { position: absolute; top: 0.25rem; left: 0.4rem; font-size: 1rem; font-weight: 700 }
 
-@media (max-width: 480px) {
+@media (max-width: 1180px) {
   header { flex-direction: column }
+  .caption span { display: block }
+}
+
+@media (max-width: 480px) {
   svg { width: 2.2rem }
   .comb, .slot { min-height: 3.9rem; font-size: 0.72rem }
 }

@@ -14,20 +14,24 @@ table arrow(motion: Motion, heading: Heading) -> Str {
   _       | :left        => "←"
 }
 
+fn hint() -> Str {
+  pass = hand.chalked else return "Pick up a comb to chalk its tracks on the hoop."
+  for entry in session.current.round.log {
+    if entry.clue is :thread(thread) and thread.could_follow(pass.heading) {
+      return "A thread that fits ends in the middle of its ring."
+    }
+  }
+
+  "No thread runs this comb’s way yet."
+}
+
 pub view Rack() {
   live rack = session.current.round.puzzle.rack
 
   <section aria-label="The rack">
     <header>
       <h2>"The rack"</h2>
-      <p class="aside">
-        if hand.chalked is not none
-            and session.current.round.log.any(entry => entry.clue is :thread(_)) {
-          "A thread that fits ends in the middle of its ring."
-        } else {
-          "Pick up a comb to chalk its tracks on the hoop."
-        }
-      </p>
+      <p class="aside">{hint()}</p>
     </header>
     for row, passes in @rack.chunks(@rack.size / 2) key row {
       <div class="shelf">

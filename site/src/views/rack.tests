@@ -30,7 +30,7 @@ test "chalk shows where a comb would have taken a thread's speck" {
   expect ends(tab, ".forecast path") == "-3200,-261 to -3200,1910"
   expect tab.attribute(css(".forecast circle"), "cy") == "1910"
   tab.click("Close pull right")
-  expect tab.count(css(".forecast")) == 0
+  expect tab.count(css(".forecast")) == 0 and tab.is_visible("No thread runs this comb’s way yet.")
 }
 
 test "a comb can be laid, moved, replaced and taken back" {
@@ -50,4 +50,22 @@ test "a lone player's draft outlasts a turn, but a friend doesn't inherit it" {
   lay(tab, "Wide pull down", 1)
   sew_from_middle(tab, 2)
   expect slots(tab)[0] == if has_friend { "Pass 1: empty" } else { "Pass 1: Wide pull down" }
+}
+
+test "a comb that's picked up by the keys is chalked, wherever the pointer rests" {
+  tab = open_game(["Ada"])
+  tab.hover("Close pull right")
+  tab.press_in("Wide pull down", "enter")
+  expect tab.count(css(".track")) == 3
+}
+
+test "chalk doesn't linger after the rack has gone from under the pointer" {
+  tab = open_game(["Ada"])
+  lay(tab, "Close pull down", 1)
+  lay(tab, "Wide pull right", 2)
+  tab.hover("Close pull right")
+  tab.press_in("Call it!", "enter")
+  test_tabs.wait(6s)
+  tab.press_in("Back to the feathers", "enter")
+  expect tab.is_visible("Call it!") and tab.count(css(".track")) == 0
 }

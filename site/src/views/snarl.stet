@@ -33,7 +33,12 @@ pub view Snarl(level: Level, seed: Int) {
     silk = @colors[index % @colors.size]
     <g class="strand">
       <path d={path} pathLength="1" stroke="#0c0a14c0" stroke-width="300"/>
-      <path d={path} pathLength="1" stroke="hsl({silk.hue} {silk.saturation}% {silk.lightness + 7}%)" stroke-width="160"/>
+      <path
+        d={path}
+        pathLength="1"
+        stroke="hsl({silk.hue} {silk.saturation}% {silk.lightness + 7}%)"
+        stroke-width="160"
+      />
     </g>
   }
 }
