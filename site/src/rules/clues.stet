@@ -48,6 +48,12 @@ pub proof fn threads_never_lie(recipe: [Pass], speck: Point, step: Int) {
   claim sew(recipe, comb(recipe, speck), step).start() == comb(recipe[..step], speck)
   claim sew(recipe, comb(recipe, speck), step).end() == comb(recipe[..step + 1], speck)
 
+  // In between, it follows the speck as the pass goes on.
+  claim every leg in 0..=legs {
+    sew(recipe, comb(recipe, speck), step).path[leg]
+      == recipe[step].slide(comb(recipe[..step], speck), leg * whole / legs)
+  }
+
   recipe_is_reversible(recipe, speck)
 }
 

@@ -31,3 +31,7 @@ test "the gap between a thread and its needle gives away a later pass" {
   expect Eye { blur: 100, reads_gaps: false }.allows(clue, [down, close_right])
   expect not Eye { blur: 100, reads_gaps: true }.allows(clue, [down, close_right])
 }
+
+test "a thread never seems to run across the pass that made it" (pass: Pass, x: i16, y: i16) {
+  expect sew([pass], Point { x, y }, 0).could_follow(pass.heading)
+}

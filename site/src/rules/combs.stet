@@ -6,8 +6,8 @@
 import json { Json }
 import ./point { Point }
 
-// Ink that's right under a tooth is carried this far, whatever the comb.
-pub const full_pull = 3200
+// A pull or a wave carries the ink that's right under a tooth this far, whatever the comb.
+const full_pull = 3200
 
 // The progress of a pass is counted in thousandths.
 pub const whole = 1000
@@ -16,6 +16,7 @@ const half_wave = 3600
 const wave_height = 750
 
 // `gap` is the distance between teeth, and `lag` is how far the ink midway between falls behind.
+// In a zigzag the ink midway stays still, so `lag` is how far the teeth carry theirs.
 pub table Teeth | label: Str | gap: Int | lag: Int {
   wide          | "Wide"     | 5600     | 3000
   close         | "Close"    | 2800     | 2100

@@ -1,3 +1,5 @@
+import ./point { Point, hoop_radius }
+
 test "recipes alternate between the rack's rows, and never repeat a pass" {
   counts = Level.all.map(level => recipes(level.rack(), level.passes).size)
   expect counts == [8 * 4, 8 * 4 * 3, 12 * 6 * 5, 12 * 6 * 5 * 5, 12 * 6 * 5 * 5]
@@ -16,4 +18,12 @@ test "every level deals a secret that's one of its recipes" {
   dealt = level.deal(edit rng)
   expect dealt.rack == level.rack()
   expect recipes(dealt.rack, level.passes).has(dealt.secret)
+}
+
+// Drops reach beyond the hoop, and a puzzle's own check counts those too.
+test "the answer is still the only one when just the drops that show whole are judged" {
+  var rng = random.new(each(0..8))
+  dealt = Level.all[each(0..5)].deal(edit rng)
+  showing = dealt.drops.filter(drop => drop.center.is_within(hoop_radius - drop.radius, Point {}))
+  expect Puzzle.checked(dealt.rack, showing, dealt.secret) is not none
 }

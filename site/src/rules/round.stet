@@ -58,6 +58,10 @@ pub fn Round.play(edit self, move: Move) -> Bool {
     @log.size == old @log.size + 1 and @turn == (old @turn + 1) % @seats
   }
 
+  claim if result and move is :ask(needle, step) {
+    @log == old @log + [Entry { seat: old @turn, clue: :thread(sew(@puzzle.secret, needle, step)) }]
+  }
+
   if not @allows(move) { return false }
   clue: Clue = match move {
     :ask(needle, step) => :thread(sew(@puzzle.secret, needle, step))

@@ -29,7 +29,7 @@ pub fn show(passes: [Pass]) {
 
 pub fn clear() { show([]) }
 
-pub fn play(take passes: List<Pass>) {
+pub fn play(passes: [Pass]) {
   @recipe = passes
   @progress = 0
   await play_to(@recipe.size)
