@@ -112,6 +112,7 @@ pub proof fn recipe_is_reversible(recipe: [Pass], speck: Point) {
   claim uncomb(recipe, comb(recipe, speck)) == speck
   claim comb(recipe, uncomb(recipe, speck)) == speck
 
+  // In each direction, the last pass cancels out, and the earlier ones do so by induction.
   if recipe.last() is some(last) {
     earlier = recipe[..recipe.size - 1]
     pass_is_reversible(last, speck)

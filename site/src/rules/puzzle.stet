@@ -73,11 +73,6 @@ fn has_other_answer(rack: [Pass], drops: [Drop], secret: [Pass], start: [Pass]) 
     }
 
     if has_other_answer(rack, drops, secret, start + [pass]) { return true }
-    prove every other: List<Pass> {
-      if start.size < other.size and other[..start.size] == start and other[start.size] == pass {
-        other[..start.size + 1] == start + [pass]
-      }
-    }
   }
 
   false
