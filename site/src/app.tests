@@ -81,6 +81,11 @@ test "the slider combs the circles back into feathers" {
   feathered = wobble(tab)
   call(tab, right_call)
   wait(6s)
+
+  // A fiftieth of the first pass moves no speck more than 64.
+  tab.type("Run the combs by hand", "1980")
+  wait(1s)
+  expect 10.0 < wobble(tab) < 66.0
   tab.type("Run the combs by hand", "0")
   wait(1s)
   expect wobble(tab) == feathered

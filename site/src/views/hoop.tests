@@ -9,8 +9,12 @@ test "a thread shows how the speck moved, costs the prize a point and ends the t
   sew_from_middle(tab, 2)
   expect ends(tab, ".seat-0 .floss") == "-3200,0 to 0,0"
   expect headline(tab) == "Bo’s turn" and tab.is_disabled("Sew pass 2")
+  expect tab.texts(css("[aria-current=true] .name")) == ["Bo"]
+  expect tab.attribute(css(".tip"), "transform") == "translate(0 0) rotate(0)"
 
   sew_from_middle(tab, 1)
+  expect ends(tab, ".tether path:first-child") == "-3200,0 to 0,0"
+  expect tab.attribute(css(".seat-1 .tip"), "transform") == "translate(-3200 0) rotate(90)"
   expect ends(tab, ".seat-1 .floss") == "-3200,-261 to -3200,0"
   expect tab.texts(css(".thread text")) == ["2", "1"]
   expect tab.texts(css(".ledger strong")) == ["Bo", "Ada"]

@@ -69,3 +69,10 @@ test "chalk doesn't linger after the rack has gone from under the pointer" {
   tab.press_in("Back to the feathers", "enter")
   expect tab.is_visible("Call it!") and tab.count(css(".track")) == 0
 }
+
+test "each comb on the rack says which way it's drawn" {
+  expect open_game(["Ada"]).texts(css(".caption")) == [
+    "Wide pull ↓", "Close pull ↓", "Wide zigzag ⇅", "Close zigzag ⇅",
+    "Wide pull →", "Close pull →", "Wide zigzag ⇄", "Close zigzag ⇄",
+  ]
+}
