@@ -22,11 +22,19 @@ pub type Round {
   pub readonly winner: Int? = none,
 }
   claim 0 <= @turn < @seats
+  // The turn stays with the winner, which is how the page knows whom to name.
+  claim @winner is none or @winner == @turn
   // Everything that the table has been shown is true of the secret.
   claim every entry in @log { entry.clue.is_true_of(@puzzle.secret) }
+  // Nothing changes the puzzle or the table, or takes back or rewrites a clue.
+  claim every method {
+    identical(@puzzle, old @puzzle) and @seats == old @seats and @log.starts_with(old @log)
+  }
 
 pub fn Round.new(take dealt: Puzzle, seats: Int, first_turn: Int) -> Round {
   require 0 <= first_turn < seats
+  claim identical(result.puzzle, dealt) and result.seats == seats and result.turn == first_turn
+  claim result.log.is_empty() and result.winner is none
 
   Round { puzzle: dealt, seats, turn: first_turn }
 }
@@ -52,6 +60,7 @@ pub fn Round.play(edit self, move: Move) -> Bool {
   }
 
   claim if move is :ask(_, _) { @winner == old @winner }
+  claim if @winner is not none { @log == old @log }
 
   // Every other move gives the table one more clue, and passes the turn on.
   claim if result and @winner is none {
@@ -60,6 +69,12 @@ pub fn Round.play(edit self, move: Move) -> Bool {
 
   claim if result and move is :ask(needle, step) {
     @log == old @log + [Entry { seat: old @turn, clue: :thread(sew(@puzzle.secret, needle, step)) }]
+  }
+
+  // A wrong call goes down as it was made, against whoever made it.
+  claim if result and @winner is none and move is :call(recipe) {
+    tangle = Tangle { call: recipe, lifted: count_lifted(@puzzle.secret, recipe) }
+    @log == old @log + [Entry { seat: old @turn, clue: :tangle(tangle) }]
   }
 
   if not @allows(move) { return false }

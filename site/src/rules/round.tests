@@ -18,6 +18,18 @@ test "threads shrink the prize, a tangle costs its caller, and the right call wi
   expect not played.play(:call([down, right]))
 }
 
+test "a wrong call is added under its caller's seat, after the earlier clues" {
+  var played = round_for_three()
+  expect played.play(:ask(Point {}, 1))
+  first = played.log[0]
+  expect played.play(:call([right, down])) and played.play(:call([right, right]))
+  expect played.log == [
+    first,
+    Entry { seat: 0, clue: :tangle(Tangle { call: [right, down], lifted: 0 }) },
+    Entry { seat: 1, clue: :tangle(Tangle { call: [right, right], lifted: 1 }) },
+  ]
+}
+
 test "the prize stops shrinking while it's still worth more than a tangle" {
   var played = round_for_three()
   for _ in 0..20 { expect played.play(:ask(Point {}, 0)) }
