@@ -1,10 +1,19 @@
 // The page: the hoop on one side, and either the lobby or the game's controls on the other.
+import ./rules/record { Record }
+import ./rules/round { Round }
 import ./state/session
 import ./views/help { Help }
 import ./views/hoop { Hoop }
 import ./views/lobby { Lobby }
 import ./views/panel { Panel }
 import ./views/sampler { Sampler }
+
+// A move is made only by a person on their own turn or by a rival, and session has claims for each.
+claim never uses Round.play except [session.sew, session.try_call, Record.replay]
+claim never uses session.sew except [session.ask, session.play_for_rival]
+
+// `leave` is listed because it stops a call that's under way.
+claim never uses session.try_call except [session.call, session.play_for_rival, session.leave]
 
 view Page() {
   // On a phone, the button that begins a game is far down the page.

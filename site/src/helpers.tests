@@ -9,9 +9,13 @@ import ./rules/rivals { Rival }
 pub const seed = 9
 
 pub fn open_game(names: [Text], rivals: List<Rival> = [], events: List<Event> = []) -> BrowserTab {
+  resume_game(Record { seed, players: seating(names, rivals), events })
+}
+
+pub fn resume_game(saved: Record) -> BrowserTab {
   tab = open_tab("/")
   tab.set_frame_rate(4)
-  tab.store(:local, "game", json.encode(Record { seed, players: seating(names, rivals), events }))
+  tab.store(:local, "game", json.encode(saved))
   tab.click("Resume your game")
   tab
 }

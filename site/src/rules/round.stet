@@ -95,6 +95,11 @@ pub fn Round.play(edit self, move: Move) -> Bool {
 pub fn Round.evidence(self) -> Evidence {
   claim every clue in result.clues { clue.is_true_of(@puzzle.secret) }
 
+  // It's all that the table has seen and no more, since even a true clue could be a leak.
+  claim result.rack == @puzzle.rack and result.passes == @puzzle.secret.size
+  claim result.clues.size == @log.size
+  claim every index in 0..@log.size { result.clues[index] == @log[index].clue }
+
   Evidence { rack: @puzzle.rack, passes: @puzzle.secret.size, clues: @log.map(entry => entry.clue) }
 }
 

@@ -6,6 +6,8 @@ import ../rules/combs { Pass }
 import ../rules/game { Game }
 import ../rules/point { Point }
 import ../rules/record { Event, Player, Record }
+import ../rules/rivals { Rival }
+import ../rules/round { Round }
 import ./rewind
 
 pub type Phase = lobby | choosing | calling | tangled(seat: Int, tangle: Tangle) | won
@@ -76,11 +78,15 @@ pub fn place_needle(spot: Point) {
 }
 
 pub fn ask(step: Int) {
-  if @is_persons_turn { sew(step) }
+  if @is_persons_turn and @needle is some(spot) { sew(spot, step) }
 }
 
-fn sew(step: Int) {
-  spot = @needle else return
+fn sew(spot: Point, step: Int) {
+  claim before Round.play(_, move) { move == :ask(spot, step) }
+  claim before save(event) {
+    event == :played(:ask(spot, step)) and Round.play returned true
+  }
+
   @needle = none
   if @current.play(:ask(spot, step)) { save(:played(:ask(spot, step))) }
 }
@@ -93,6 +99,10 @@ pub fn call(take recipe: List<Pass>) {
 // run, so that the scores don't give the ending away.
 action try_call(recipe: List<Pass>) {
   skip if running
+
+  claim before save(event) { event == :played(:call(recipe)) }
+  claim before rewind.play(passes) { passes == recipe and save called }
+  claim before Round.play(_, move) { move == :call(recipe) and rewind.play returned _ }
 
   if not @current.round.allows(:call(recipe)) { return }
   save(:played(:call(recipe)))
@@ -126,6 +136,30 @@ task play_for_rival {
   run while @phase == :choosing and not @is_help_open
   restart on @history.events.size
 
+  claim before Rival.choose(_, evidence, dice) {
+    last Round.evidence returned evidence and last random.new returned dice
+  }
+
+  claim before random.new(number) {
+    any any_seed() returned drawn { number == drawn }
+  }
+
+  // It chooses once, so the page can't ask again until it likes the answer.
+  claim Rival.choose.calls.size <= 1
+
+  // The page makes the move that it chose, and no other.
+  claim before try_call(recipe) {
+    any Rival.choose() returned move { move == :call(recipe) }
+  }
+
+  claim before sew(spot, step) {
+    any Rival.choose() returned move { move == :ask(spot, step) }
+  }
+
+  claim after Rival.choose() returned :call(_) { try_call called }
+  claim never uses Round.play except [sew, try_call]
+  claim never uses save except [sew, try_call]
+
   rival = @mover.rival else return
   @needle = none
   await sleep(2200ms)
@@ -135,7 +169,7 @@ task play_for_rival {
     :ask(spot, step) => {
       @needle = spot
       await sleep(1s)
-      sew(step)
+      sew(spot, step)
     }
   }
 }

@@ -1,5 +1,7 @@
+import clock { FakeRandom }
 import test_tabs { BrowserTab, css, wait }
-import ../helpers { headline, lay, open_game, rounds_won, sew_from_middle }
+import ../helpers { headline, lay, open_game, resume_game, rounds_won, sew_from_middle }
+import ../rules/record { seating }
 
 with test_tabs
 
@@ -56,6 +58,41 @@ test "a revealing question hands a rival the answer" {
   wait(9s)
   expect headline(tab) == "Perfect circles! Heron won 5 points"
   expect tab.texts(css(".score")) == ["0", "5"]
+}
+
+test "with the same clues and dice, a rival makes the same call whatever the secret is" {
+  // These three secrets differ only in their first pass, so this call gives them all one tangle.
+  seeds = [9, 45, 47]
+  secrets = seeds.map(number => Game(number, 2).round.puzzle.secret)
+  miss = [Pass { teeth: :wide, motion: :zigzag, heading: :down }, secrets[0][1]]
+  expect Set.of(secrets).size == 3 and secrets.all(secret => secret[1] == miss[1])
+
+  luck = u64(each(1..=4))
+  turns = seeds.map(number => watch_wren(number, miss, luck))
+  expect turns.all(turn => turn.called == turns[0].called)
+  expect turns.map(turn => turn.headline).sorted() == [
+    "A tangle! Wren lost 3 points",
+    "A tangle! Wren lost 3 points",
+    "Perfect circles! Wren won 10 points",
+  ]
+}
+
+data Turn { called: List<Text>, headline: Text }
+
+// Plays Wren's turn after someone else's wrong call. `luck` decides the page's random numbers.
+fn watch_wren(game_seed: Int, miss: [Pass], luck: u64) -> Turn {
+  with Random = FakeRandom { seed: luck } {
+    tab = resume_game(Record {
+      seed: game_seed,
+      players: seating([""], [:wren]),
+      events: [:played(:call(miss))],
+    })
+
+    wait(9s)
+    turn = Turn { called: tab.texts(css(".replay .caption")), headline: headline(tab) }
+    tab.close()
+    turn
+  }
 }
 
 test "two tabs on one game each carry on, and the later move is the one that's saved" {
