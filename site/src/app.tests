@@ -1,7 +1,6 @@
 import test_tabs { BrowserTab, css, wait }
-import ./helpers { call, headline, lay, open_game, rounds_won, seed, sew_from_middle }
+import ./helpers { call, drawn, headline, lay, open_game, rounds_won, seed, sew_from_middle }
 import ./rules/game { Game }
-import ./rules/point { Point }
 
 with test_tabs
 
@@ -11,11 +10,9 @@ const wrong_call: List<Text> = ["Close pull down", "Wide pull right"]
 // How far the first drop's drawn edge strays from its circle.
 fn wobble(tab: BrowserTab) -> F64 {
   drop = Game(seed, 1).round.puzzle.drops[0]
-  path = tab.attribute(css(".band:first-child"), "d") else panic("no band is drawn")
   var most = 0.0
-  for pair in path[2..path.size - 1].split(' ') {
-    [x, y] = pair.split(',').list().filter_map(part => part.to_int()) else panic("not a point")
-    most = max(most, (Point { x, y }.distance(drop.center) - F64(drop.radius)).abs())
+  for place in drawn(tab, ".band:first-child") {
+    most = max(most, (place.distance(drop.center) - F64(drop.radius)).abs())
   }
 
   most

@@ -1,6 +1,9 @@
 import json
 import test_tabs { BrowserTab, css, open_tab }
 import ./rules/game { Game }
+import ./rules/levels { Level }
+import ./rules/point { Point }
+import ./rules/puzzle { Puzzle }
 import ./rules/record { Event, Record, seating }
 import ./rules/rivals { Rival }
 
@@ -34,6 +37,17 @@ pub fn ends(tab: BrowserTab, selector: Str) -> Text {
   "{points[1]} to {points[points.size - 1]}"
 }
 
+// Every point of a drawn line or outline.
+pub fn drawn(tab: BrowserTab, selector: Str) -> List<Point> {
+  path = tab.attribute(css(selector), "d") else panic("it isn't a path")
+  path.replace("Z", "")[2..].split(' ').list().map(pair => parse_point(pair))
+}
+
+pub fn parse_point(pair: Str) -> Point {
+  [x, y] = pair.split(',').list().filter_map(part => part.to_int()) else panic("not a point")
+  Point { x, y }
+}
+
 pub fn lay(tab: BrowserTab, comb: Str, pass: Int) {
   tab.click(comb)
   tab.click(css(".slot:nth-child({pass})"))
@@ -53,4 +67,10 @@ pub fn rounds_won(count: Int) -> List<Event> {
   }
 
   events
+}
+
+// What `seed` deals in this round.
+pub fn puzzle_of(level: Level) -> Puzzle {
+  saved = Record { seed, players: seating([""], []), events: rounds_won(Int(level)) }
+  (saved.replay() else panic("it was refused")).round.puzzle
 }

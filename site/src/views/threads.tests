@@ -1,0 +1,64 @@
+import random
+import test_tabs { BrowserTab, css }
+import ../helpers { drawn, open_game, parse_point, puzzle_of, rounds_won, sew_from_middle }
+import ../rules/combs { uncomb }
+import ../rules/drops { any_spot }
+import ../rules/levels { Level }
+import ../rules/record { Event }
+
+with test_tabs
+
+fn center(tab: BrowserTab, selector: Str) -> Point {
+  parse_point(["cx", "cy"].filter_map(name => tab.attribute(css(selector), name)).join(","))
+}
+
+test "a wave's thread keeps its curve, and so does the chalk that fits it" {
+  // The third round ends with a close wave to the left, one of whose teeth runs through the middle.
+  // Its track there is an arch that's 3600 long and 750 high.
+  tab = open_game(["Ada"], events: rounds_won(2))
+  sew_from_middle(tab, 3)
+  heights = [296, 480, 616, 705, 746, 740, 687, 586, 438, 242, 0]
+  arch = List.filled_by(11, leg => Point { x: 3200 - 320 * leg, y: heights[leg] })
+  expect drawn(tab, ".floss") == arch and drawn(tab, ".shade") == arch
+  expect tab.texts(css(".clue")) == ["Pass 3: 32 mm left, swaying"]
+
+  // The button sits 520 behind the start, in line with the first leg.
+  expect center(tab, ".toggle") == Point { x: 3651, y: 37 }
+  tab.click("Close wave left")
+  expect drawn(tab, ".forecast path") == arch
+}
+
+test "for every pass of every round, the thread that's drawn follows the speck under the needle" {
+  level = Level.all[each(0..5)]
+  secret = puzzle_of(level).secret
+  var rng = random.new(Int(level))
+  needles = secret.map(_ => any_spot(edit rng, 9900.0))
+  asked = List.filled_by(secret.size, step => Event.played(:ask(needles[step], step)))
+  tab = open_game(["Ada"], events: rounds_won(Int(level)) + asked)
+  for step, pass in secret {
+    start = uncomb(secret[step..], needles[step])
+    way = List.filled_by(11, leg => pass.slide(start, 100 * leg))
+    thread = ".thread:nth-child({step + 1})"
+    expect drawn(tab, "{thread} .floss") == way and drawn(tab, "{thread} .shade") == way
+    expect tab.texts(css("{thread} text")) == ["{step + 1}"]
+    expect tab.attribute(css("{thread} .tip"), "transform")
+      == "translate({way[10].x} {way[10].y}) rotate({way[9].bearing(way[10]).to_degrees()})"
+
+    // The ledger has the newest clue first.
+    tab.hover(css(".ledger li:nth-child({secret.size - step}) .clue"))
+    expect center(tab, "{thread} .hole") == needles[step]
+  }
+}
+
+test "a speck that a zigzag leaves still gets a knot, and no arrow" {
+  // The second round ends with a wide zigzag, whose teeth are at 0 and 5600.
+  tab = open_game(["Ada"], events: rounds_won(1) + [:played(:ask(Point { x: 2800, y: 50 }, 2))])
+  expect center(tab, "circle.tip") == Point { x: 2800, y: 50 }
+  expect tab.texts(css(".clue")) == ["Pass 3: barely stirred"]
+}
+
+test "while a rival thinks, the prompt says who sewed the last thread and where it went" {
+  tab = open_game(["Ada"], rivals: [:heron])
+  sew_from_middle(tab, 2)
+  expect tab.is_visible("Ada sewed pass 2: 32 mm right.")
+}
