@@ -1,5 +1,6 @@
 import json
 import test_tabs { BrowserTab, css, open_tab }
+import ./rules/drops { Drop }
 import ./rules/game { Game }
 import ./rules/levels { Level }
 import ./rules/point { Point }
@@ -73,4 +74,11 @@ pub fn rounds_won(count: Int) -> List<Event> {
 pub fn puzzle_of(level: Level) -> Puzzle {
   saved = Record { seed, players: seating([""], []), events: rounds_won(Int(level)) }
   (saved.replay() else panic("it was refused")).round.puzzle
+}
+
+// Finds the silk at a speck of the round drops from their radii, without any outline.
+pub fn silk_at(round_drops: [Drop], speck: Point) -> Int? {
+  drop = try round_drops.first_where(drop => speck.distance(drop.center) < F64(drop.radius))
+  depth = 1.0 - speck.distance(drop.center) / F64(drop.radius)
+  drop.silks[(depth * F64(drop.silks.size)).floor().to_int_clamped(0, drop.silks.size - 1)]
 }

@@ -1,14 +1,7 @@
 import random
+import ../helpers { silk_at }
 import ../rules/combs { uncomb }
-import ../rules/drops { Drop }
 import ../rules/levels { Level }
-
-// Finds the silk at a speck of the round drops from their radii, without any outline.
-fn silk_at(round_drops: [Drop], speck: Point) -> Int? {
-  drop = try round_drops.first_where(drop => speck.distance(drop.center) < F64(drop.radius))
-  depth = 1.0 - speck.distance(drop.center) / F64(drop.radius)
-  drop.silks[(depth * F64(drop.silks.size)).floor().to_int_clamped(0, drop.silks.size - 1)]
-}
 
 test "stitches lie on ink of their own color, and fill most of the hoop" {
   var rng = random.new(3)

@@ -1,6 +1,7 @@
 import test_tabs { BrowserTab, css, wait }
-import ../helpers { call, drawn, open_game, puzzle_of, rounds_won }
+import ../helpers { call, drawn, open_game, parse_point, puzzle_of, rounds_won, silk_at }
 import ../rules/combs { comb, uncomb }
+import ../rules/point { Point }
 import ../rules/puzzle { Puzzle }
 import ./frame { extent }
 
@@ -91,4 +92,48 @@ test "wherever the slider stops, the ink is that far undone, both moving and at 
     wait(1s)
     expect misfit(tab, ".satin", dealt, called, progress) < 1.0
   }
+}
+
+// Which of the round's silks an element is painted in. No two of them have the same hue.
+fn silk_of(tab: BrowserTab, level: Level, selector: Str, paint: Str) -> Int? {
+  color = try tab.attribute(css(selector), paint)
+  silks.for_level(level).find_where(silk => color.starts_with("hsl({silk.hue} "))
+}
+
+test "the stitches on the page lie on ink of their own color" {
+  level = Level.all[each(0..5)]
+  dealt = puzzle_of(level)
+  tab = open_game(["Ada"], events: rounds_won(Int(level)))
+  var sewn = 0.0, misplaced = 0.0
+
+  // The bands come first, and then each skein's stitches and its glints.
+  for child in tab.count(css(".band"))..tab.count(css(".satin path")) {
+    skein = ".satin path:nth-child({child + 1})"
+    silk = silk_of(tab, level, skein, "stroke") else panic("it isn't one of the silks")
+    path = tab.attribute(css(skein), "d") else panic("it isn't a path")
+    for stitch in path.split('M') {
+      (start, some(rest)) = stitch.cut('l') else continue
+      (from, span) = (parse_point(start), parse_point(rest))
+      middle = Point { x: from.x + span.x / 2, y: from.y + span.y / 2 }
+      length = span.distance(Point {})
+      sewn += length
+      if silk_at(dealt.drops, uncomb(dealt.secret, middle)) != silk { misplaced += length }
+    }
+  }
+
+  // An outline is made of straight pieces, so a stitch that grazes an edge may lie just across it.
+  expect sewn > 1_500_000.0 and misplaced < sewn / 50.0
+}
+
+test "every band keeps its color while it moves" {
+  tab = open_game(["Ada"])
+  call(tab, ["Wide pull down", "Wide pull right"])
+  wait(1s)
+  shown = List.filled_by(tab.count(css(".flowing path")), index => {
+    fill = tab.attribute(css(".flowing path:nth-child({index + 1})"), "fill") else panic("no fill")
+    pattern = fill.replace("url(", "").replace(")", "")
+    silk_of(tab, :fledgling, "{pattern} rect:first-child", "fill") else panic("not a silk")
+  })
+
+  expect shown == puzzle_of(:fledgling).drops.flat_map(drop => drop.silks)
 }
