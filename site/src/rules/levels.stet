@@ -33,17 +33,49 @@ pub fn Level.rack(self) -> List<Pass> {
     .map(((teeth, motion)) => Pass { teeth, motion, heading }))
 }
 
-// Every recipe in which each pass crosses the one before, and none is used twice. A secret is
-// always one of these, and the players are told so.
+// What the players are told of a secret: it has this many passes from the rack, each crosses the
+// one before, and none is used twice.
+pub spec fn could_be_secret(recipe: [Pass], rack: [Pass], passes: Int) -> Bool {
+  recipe.size == passes and every step in 0..recipe.size {
+    rack.has(recipe[step])
+      and (step == 0 or recipe[step].heading.is_vertical != recipe[step - 1].heading.is_vertical)
+      and every earlier in 0..step { recipe[earlier] != recipe[step] }
+  }
+}
+
+// All the recipes that could be the secret, and no others.
 pub fn recipes(rack: [Pass], passes: Int) -> List<List<Pass>> {
+  require passes >= 0
+  claim every recipe in result { could_be_secret(recipe, rack, passes) }
+  claim every recipe: List<Pass> {
+    if could_be_secret(recipe, rack, passes) { result.has(recipe) }
+  }
+
   var found: List<List<Pass>> = [[]]
-  for _ in 0..passes {
-    found = found.flat_map(
-      start => rack.filter(next => can_follow(start, next)).map(next => start + [next])
-    )
+  for size in 0..passes {
+    invariant every recipe in found { could_be_secret(recipe, rack, size) }
+    invariant every recipe: List<Pass> {
+      if could_be_secret(recipe, rack, size) { found.has(recipe) }
+    }
+
+    found = found.flat_map(start => extensions(start, rack))
+
+    prove every recipe: List<Pass> {
+      if could_be_secret(recipe, rack, size + 1) { found.has(recipe) }
+    } by {
+      // It's a shorter one, with a pass that can follow it.
+      prove could_be_secret(recipe[..size], rack, size)
+      prove can_follow(recipe[..size], recipe[size])
+      prove rack.has(recipe[size])
+      prove recipe == recipe[..size] + [recipe[size]]
+    }
   }
 
   found
+}
+
+fn extensions(start: [Pass], rack: [Pass]) -> List<List<Pass>> {
+  rack.filter(next => can_follow(start, next)).map(next => start + [next])
 }
 
 fn can_follow(start: [Pass], next: Pass) -> Bool {
@@ -52,6 +84,10 @@ fn can_follow(start: [Pass], next: Pass) -> Bool {
 }
 
 pub fn Level.deal(self, edit rng: Rng) -> Puzzle {
+  // The rack is the same whatever the secret is, so not even its order gives anything away.
+  claim result.rack == @rack()
+  claim could_be_secret(result.secret, result.rack, @passes)
+
   rack = @rack()
   choices = recipes(rack, @passes)
   loop {

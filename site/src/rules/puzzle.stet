@@ -27,6 +27,10 @@ pub type Puzzle {
 
 // Returns none unless the secret is the only answer.
 pub fn Puzzle.checked(rack: [Pass], drops: [Drop], secret: [Pass]) -> Puzzle? {
+  claim if result is some(fair) {
+    fair.rack == rack and fair.drops == drops and fair.secret == secret
+  }
+
   if secret.is_empty() or not is_from(rack, secret) { return none }
   if not undoes(secret, secret, drops) or has_other_answer(rack, drops, secret, []) { return none }
   Puzzle { rack, drops, secret }
