@@ -4,7 +4,7 @@ import random { Rng }
 import ./clues { Clue, Evidence, Eye, sew }
 import ./combs { Pass }
 import ./drops { any_spot }
-import ./levels { recipes }
+import ./levels { could_be_secret, recipes }
 import ./point { Point, hoop_radius }
 import ./round { Move }
 
@@ -32,6 +32,14 @@ fn Rival.eye(self) -> Eye { Eye { blur: @blur, reads_gaps: @reads_gaps } }
 
 // The recipes that this rival can't rule out.
 pub fn Rival.suspects(self, evidence: Evidence) -> List<List<Pass>> {
+  // Whatever could be the secret, for all that's public, is a suspect.
+  claim every recipe: List<Pass> {
+    if could_be_secret(recipe, evidence.rack, evidence.passes)
+        and every clue in evidence.clues { clue.is_true_of(recipe) } {
+      result.has(recipe)
+    }
+  }
+
   sift(recipes(evidence.rack, evidence.passes), evidence.clues, @eye())
 }
 
@@ -45,14 +53,34 @@ fn sift(possible: [List<Pass>], seen: [Clue], eye: Eye) -> List<List<Pass>> {
 }
 
 pub fn Rival.choose(self, evidence: Evidence, edit rng: Rng) -> Move {
+  claim if result is :call(recipe) {
+    could_be_secret(recipe, evidence.rack, evidence.passes)
+      and every clue in evidence.clues { @eye().allows(clue, recipe) }
+  }
+
+  // It never throws points away on a call that the table has already seen tangle.
+  claim every clue in evidence.clues {
+    if clue is :tangle(tangle) { result != :call(tangle.call) }
+  }
+
+  claim if evidence.passes > 0 and result is :ask(_, step) { 0 <= step < evidence.passes }
+
   suspects = @suspects(evidence)
   if @dares(suspects.size, evidence) {
     return :call(rng.choice(suspects) else panic("the clues contradict each other"))
   }
 
   imagined = rng.sample(suspects, min(suspects.size, imagination))
+  prove every recipe in imagined { recipe.size == evidence.passes }
   var questions = List<Question>()
-  for _ in 0..@ideas { questions.push(any_question(imagined, edit rng)) }
+  for _ in 0..@ideas {
+    invariant every question in questions {
+      evidence.passes == 0 or 0 <= question.step < evidence.passes
+    }
+
+    questions.push(any_question(imagined, edit rng))
+  }
+
   best = questions.max_by(question => @worth(question, imagined)) else panic("a rival has no ideas")
   :ask(best.needle, best.step)
 }
@@ -65,6 +93,8 @@ fn Rival.dares(self, suspects: Int, evidence: Evidence) -> Bool {
 
 // A question about one of the passes on which the suspects disagree, or else about the last.
 fn any_question(suspects: [List<Pass>], edit rng: Rng) -> Question {
+  claim suspects[0].is_empty() or 0 <= result.step < suspects[0].size
+
   first = suspects[0]
   steps = List.filled_by(first.size, step => step)
   open = steps.filter(step => suspects.any(other => other[step] != first[step]))

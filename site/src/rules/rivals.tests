@@ -20,6 +20,10 @@ test "each rival solves every level alone, by legal moves, and never repeats a w
   expect tangles.all(tangle => tangles.count(other => other == tangle) == 1)
 }
 
+test "a table of rivals finishes any deal by legal moves" (level: Level, seed: u32) {
+  expect play_out(level, Rival.all, seed).winner is not none
+}
+
 test "with no clues, every recipe is a suspect and nobody calls" {
   rival = Rival.all[each(0..3)]
   evidence = Evidence { rack: Level.fledgling.rack(), passes: 2, clues: [] }
