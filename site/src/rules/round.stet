@@ -2,7 +2,7 @@
 import json { Json }
 import ./clues { Clue, Evidence, Tangle, count_lifted, sew }
 import ./combs { Pass }
-import ./point { Point }
+import ./point { Point, hoop_radius }
 import ./puzzle { Puzzle, is_from, undoes }
 
 pub const points_per_pass = 5
@@ -40,6 +40,19 @@ pub fn Round.new(take dealt: Puzzle, seats: Int, first_turn: Int) -> Round {
 }
 
 pub fn Round.allows(self, move: Move) -> Bool {
+  claim if move is :ask(needle, step) {
+    is_in_hoop = needle.x * needle.x + needle.y * needle.y <= hoop_radius * hoop_radius
+    result == (@winner is none and is_in_hoop and 0 <= step < @puzzle.secret.size)
+  }
+
+  claim if move is :call(recipe) {
+    is_on_rack = every pass in recipe { @puzzle.rack.has(pass) }
+    result == (@winner is none and is_on_rack and recipe.size == @puzzle.secret.size)
+  }
+
+  // However it has gone so far, an open round can still be won.
+  claim if @winner is none and move == :call(@puzzle.secret) { result }
+
   passes = @puzzle.secret.size
   @winner is none and match move {
     :ask(needle, step) => needle.is_in_hoop() and 0 <= step < passes
@@ -110,6 +123,10 @@ pub fn Round.prize(self) -> Int {
 }
 
 pub fn Round.points(self, seat: Int) -> Int {
+  // Only the winner gains anything, and nobody loses by another's mistake.
+  claim if @winner != seat { result <= 0 }
+  claim if every entry in @log { entry.seat != seat or entry.clue is :thread(_) } { result >= 0 }
+
   tangles = @log.count(entry => entry.seat == seat and entry.clue is :tangle(_))
   (if @winner == seat { @prize() } else { 0 }) - tangle_cost * tangles
 }
