@@ -96,6 +96,21 @@ pub proof fn pass_is_reversible(pass: Pass, speck: Point) {
   claim pass.forward(pass.backward(speck)) == speck
 }
 
+// A pass that left the ink alone would be reversible too, so this says what one does.
+pub proof fn pass_moves_as_named(pass: Pass, speck: Point) {
+  spec end = pass.forward(speck)
+  spec ahead = match pass.heading {
+    :down => end.y - speck.y
+    :up => speck.y - end.y
+    :right => end.x - speck.x
+    :left => speck.x - end.x
+  }
+
+  spec aside = if pass.heading is :down | :up { end.x - speck.x } else { end.y - speck.y }
+  claim if pass.motion != :zigzag { ahead > 0 }
+  claim if pass.motion != :wave { aside == 0 }
+}
+
 // Where a speck ends up after each of a recipe's passes in turn.
 pub fn comb(recipe: [Pass], speck: Point) -> Point {
   last = recipe.last() else return speck
