@@ -13,6 +13,7 @@ test "a record that's been through JSON plays the same game again" {
 test "a record that breaks the rules is refused" {
   far_away = Point { x: Int.max_value() }
   expect Record {}.replay() is none
+  expect Record { players: List.filled(5, alone[0]) }.replay() is none
   expect Record { players: alone, events: [:next_round] }.replay() is none
   expect Record { players: alone, events: [:played(:ask(far_away, 0))] }.replay() is none
 }

@@ -1,6 +1,7 @@
 import clock { FakeRandom }
 import test_tabs { BrowserTab, css, wait }
-import ../helpers { headline, lay, open_game, resume_game, rounds_won, sew_from_middle }
+import ../helpers { headline, lay, open_game, puzzle_of, resume_game, rounds_won, sew_from_middle }
+import ../rules/levels { Level }
 import ../rules/record { seating }
 
 with test_tabs
@@ -130,4 +131,48 @@ fn carry_on(tab: BrowserTab) {
 test "nothing that's pressed at random breaks the page" {
   set_time_limit(3m)
   open_game(["Ada", "Bo"], rivals: [:wren]).run_random_steps(80)
+}
+
+type Act = sew | miss | win
+type Pause = stay | menu | reload
+
+// The score is kept beside the page, by the rules in README.md. The pause comes straight after each
+// act, so a call is left while its combs are running.
+test "the page agrees with a score sheet, even if the players leave and come back after every move" {
+  set_time_limit(3m)
+  pause = Pause.all[each(0..3)]
+  friends: List<Text> = ["Ada", "Bo", "Cy"]
+  tab = open_game(friends)
+  tab.set_frame_rate(1)
+  var scores = [0, 0, 0], round_index = 0, turn = 0, threads = 0, authors = List<Text>()
+  for act in [Act.sew, :miss, :win, :miss, :miss, :sew, :sew, :win, :sew] {
+    var labels = puzzle_of(Level.all[round_index]).secret.map(pass => pass.label())
+    if act == :miss { labels.swap(0, 1) }
+    if act == :sew { sew_from_middle(tab, 1) } else { helpers.call(tab, labels) }
+    if pause != :stay {
+      if pause == :menu { tab.click("Menu") } else { tab.reload() }
+      tab.click("Resume your game")
+    }
+
+    wait(20s)
+    if act == :win {
+      prize = max(4, 5 * labels.size - threads)
+      scores[turn] += prize
+      expect tab.texts(css(".taker")).last() == "{friends[turn]} +{prize}"
+      tab.click("Next round")
+      round_index += 1
+      turn = round_index % 3
+      threads = 0
+      authors.clear()
+    } else {
+      if act == :sew { threads += 1 } else { scores[turn] -= 3 }
+      if act == :miss and pause == :stay { tab.click("Back to the feathers") }
+      authors.insert(0, friends[turn])
+      turn = (turn + 1) % 3
+    }
+
+    expect headline(tab) == "{friends[turn]}’s turn"
+    expect tab.texts(css(".ledger strong")) == authors and tab.count(css(".thread")) == threads
+    expect tab.texts(css(".score")) == scores.map(score => "{score}")
+  }
 }

@@ -1,4 +1,5 @@
 import test_tabs { css, open_tab, wait }
+import ../helpers { drawn }
 
 with test_tabs
 
@@ -33,6 +34,15 @@ test "a game can be resumed after a reload, with the same pattern" {
   tab.click("Resume your game")
   expect first_band is not none
     and tab.attribute(css(".satin .band:first-child"), "d") == first_band
+}
+
+test "each new game has a new pattern" {
+  tab = open_tab("/")
+  tab.click("Start a new game")
+  first_band = drawn(tab, ".satin .band:first-child")
+  tab.click("Menu")
+  tab.click("Start a new game")
+  expect drawn(tab, ".satin .band:first-child") != first_band
 }
 
 test "a saved game that breaks the rules is dropped" {
