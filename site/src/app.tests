@@ -1,6 +1,9 @@
 import test_tabs { BrowserTab, css, wait }
-import ./helpers { call, drawn, headline, lay, open_game, rounds_won, seed, sew_from_middle }
+import ./helpers {
+  call, drawn, headline, lay, open_game, puzzle_of, rounds_won, seed, sew_from_middle,
+}
 import ./rules/game { Game }
+import ./rules/record { Event }
 
 with test_tabs
 
@@ -53,6 +56,22 @@ test "a wrong call tangles, costs three points and shows the table where it snag
     == ["Called close pull down, wide pull right. Pass 2 lifted cleanly, but pass 1 was wrong."]
   tab.click("Look again")
   expect wobble(tab) == tangled and tab.texts(css(".score")) == ["-3", "0"]
+}
+
+test "an earlier tangle is shown again with its own caller, call and verdicts" {
+  secret = puzzle_of(:kingfisher).secret
+  misses = [[secret[1], secret[0], secret[2]], secret.reversed()]
+  events = rounds_won(1) + misses.map(miss => Event.played(:call(miss)))
+  tab = open_game(["Ada", "Bo", "Cy"], events: events)
+  tab.click(css(".ledger .seat-1 button"))
+  expect headline(tab) == "A tangle! Bo lost 3 points"
+  expect tab.texts(css(".replay .caption")) == ["Wide pull ←", "Close pull ↑", "Wide zigzag ⇅"]
+  expect tab.texts(css(".verdict")) == ["Pass 1", "Pass 2 snagged", "Pass 3 lifted"]
+
+  tab.click(css(".ledger .seat-2 button"))
+  expect headline(tab) == "A tangle! Cy lost 3 points"
+  expect tab.texts(css(".replay .caption")) == ["Wide zigzag ⇅", "Wide pull ←", "Close pull ↑"]
+  expect tab.texts(css(".verdict")) == ["Pass 1", "Pass 2", "Pass 3 snagged"]
 }
 
 test "half a recipe can't be called" {

@@ -137,3 +137,11 @@ test "every band keeps its color while it moves" {
 
   expect shown == puzzle_of(:fledgling).drops.flat_map(drop => drop.silks)
 }
+
+test "the hoop that's hung on the wall has the pattern that was played" {
+  dealt = puzzle_of(:fledgling)
+  tab = open_game(["Ada"], events: [:played(:call(dealt.secret))])
+  drop = dealt.drops[0]
+  expect drawn(tab, ".gallery path:nth-child(2)")
+    .all(place => uncomb(dealt.secret, place).distance(drop.center).is_near(F64(drop.radius), 1.0))
+}

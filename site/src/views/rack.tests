@@ -1,5 +1,6 @@
 import test_tabs { BrowserTab, css }
-import ../helpers { ends, lay, open_game, sew_from_middle }
+import ../helpers { drawn, ends, lay, open_game, rounds_won, sew_from_middle }
+import ../rules/point { Point }
 
 with test_tabs
 
@@ -17,6 +18,22 @@ test "a comb's chalk shows each tooth's track, and which way it's drawn" {
   expect ends(tab, ".track:first-child") == "-5600,10000 to -5600,-10000"
   tab.hover("Menu")
   expect tab.count(css(".track")) == 0
+}
+
+test "a wave's chalk swings as its teeth do, and its arrows point the way that they go" {
+  tab = open_game(["Ada"], events: rounds_won(2))
+  tab.hover("Wide wave down")
+
+  // The first tooth's lane is at -5600. It swings 750 aside at 1800, and 740 at 200 from there.
+  places = drawn(tab, ".track:first-child")
+  expect places.has(Point { x: -4860, y: 2000 }) and places.has(Point { x: -6340, y: -2000 })
+  expect tab.attribute(css(".tracks path:nth-child(4)"), "transform")
+    == "translate(-6340 -1600) rotate(90)"
+}
+
+test "a comb's swatch shows the stripes drawn to points under its teeth" {
+  ink = drawn(open_game(["Ada"]), `[aria-label="Wide pull down"] path:last-child`)
+  expect ink.has(Point { y: 2900 }) and ink.has(Point { x: 2800, y: -100 })
 }
 
 test "chalk shows where a comb would have taken a thread's speck" {
