@@ -8,7 +8,7 @@ import ./views/lobby { Lobby }
 import ./views/panel { Panel }
 import ./views/sampler { Sampler }
 
-// A move is made only by a person on their own turn or by a rival, and session has claims for each.
+// There's no way to make a move that goes around the claims in state/session.
 claim never uses Round.play except [session.sew, session.try_call, Record.replay]
 claim never uses session.sew except [session.ask, session.play_for_rival]
 

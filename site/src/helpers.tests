@@ -44,6 +44,11 @@ pub fn drawn(tab: BrowserTab, selector: Str) -> List<Point> {
   path.replace("Z", "")[2..].split(' ').list().map(pair => parse_point(pair))
 }
 
+// The middle of a drawn circle.
+pub fn center(tab: BrowserTab, selector: Str) -> Point {
+  parse_point(["cx", "cy"].filter_map(name => tab.attribute(css(selector), name)).join(","))
+}
+
 pub fn parse_point(pair: Str) -> Point {
   [x, y] = pair.split(',').list().filter_map(part => part.to_int()) else panic("not a point")
   Point { x, y }

@@ -1,6 +1,8 @@
 import clock { FakeRandom }
 import test_tabs { BrowserTab, css, wait }
-import ../helpers { headline, lay, open_game, puzzle_of, resume_game, rounds_won, sew_from_middle }
+import ../helpers {
+  center, headline, lay, open_game, puzzle_of, resume_game, rounds_won, sew_from_middle,
+}
 import ../rules/levels { Level }
 import ../rules/record { seating }
 
@@ -93,6 +95,25 @@ fn watch_wren(game_seed: Int, miss: [Pass], luck: u64) -> Turn {
     turn = Turn { called: tab.texts(css(".replay .caption")), headline: headline(tab) }
     tab.close()
     turn
+  }
+}
+
+test "each rival asks its own questions, and sews where it put the needle" {
+  // Two of them may agree on one throw of the dice, so each is given the same four.
+  habits = Rival.all.map(rival => [1, 2, 3, 4].map(luck => first_spot(rival, u64(luck))))
+  expect Set.of(habits).size == 3
+}
+
+fn first_spot(rival: Rival, luck: u64) -> Point {
+  with Random = FakeRandom { seed: luck } {
+    tab = open_game([""], rivals: [rival], events: rounds_won(1))
+    wait(2500ms)
+    pushed = tab.attribute(css(".needle"), "transform")
+    wait(1s)
+    spot = center(tab, ".hole")
+    expect pushed == "translate({spot.x} {spot.y})"
+    tab.close()
+    spot
   }
 }
 

@@ -1,16 +1,12 @@
 import random
 import test_tabs { BrowserTab, css }
-import ../helpers { drawn, open_game, parse_point, puzzle_of, rounds_won, sew_from_middle }
+import ../helpers { center, drawn, open_game, puzzle_of, rounds_won, sew_from_middle }
 import ../rules/combs { uncomb }
 import ../rules/drops { any_spot }
 import ../rules/levels { Level }
 import ../rules/record { Event }
 
 with test_tabs
-
-fn center(tab: BrowserTab, selector: Str) -> Point {
-  parse_point(["cx", "cy"].filter_map(name => tab.attribute(css(selector), name)).join(","))
-}
 
 test "a wave's thread keeps its curve, and so does the chalk that fits it" {
   // The third round ends with a close wave to the left, one of whose teeth runs through the middle.
