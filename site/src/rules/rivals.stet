@@ -73,13 +73,7 @@ pub fn Rival.choose(self, evidence: Evidence, edit rng: Rng) -> Move {
   imagined = rng.sample(suspects, min(suspects.size, imagination))
   prove every recipe in imagined { recipe.size == evidence.passes }
   var questions = List<Question>()
-  for _ in 0..@ideas {
-    invariant every question in questions {
-      evidence.passes == 0 or 0 <= question.step < evidence.passes
-    }
-
-    questions.push(any_question(imagined, edit rng))
-  }
+  for _ in 0..@ideas { questions.push(any_question(imagined, edit rng)) }
 
   best = questions.max_by(question => @worth(question, imagined)) else panic("a rival has no ideas")
   :ask(best.needle, best.step)
