@@ -8,8 +8,9 @@ import ./views/lobby { Lobby }
 import ./views/panel { Panel }
 import ./views/sampler { Sampler }
 
-// There's no way to make a move that goes around the claims in state/session.
+// Apart from replaying a saved game, no move goes around the claims in state/session.
 claim never uses Round.play except [session.sew, session.try_call, Record.replay]
+claim never uses session.save except [session.sew, session.try_call, session.next_round]
 claim never uses session.sew except [session.ask, session.play_for_rival]
 
 // `leave` is listed because it stops a call that's under way.

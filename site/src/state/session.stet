@@ -126,6 +126,8 @@ pub fn smooth_out() {
 }
 
 pub fn next_round() {
+  claim before save(event) { event == :next_round and Game.next_round returned true }
+
   if not @current.next_round() { return }
   save(:next_round)
   settle()
