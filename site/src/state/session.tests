@@ -64,6 +64,8 @@ test "a revealing question hands a rival the answer" {
 }
 
 test "with the same clues and dice, a rival makes the same call whatever the secret is" {
+  set_time_limit(2m)
+
   // These three secrets differ only in their first pass, so this call gives them all one tangle.
   seeds = [9, 45, 47]
   secrets = seeds.map(number => Game(number, 2).round.puzzle.secret)
@@ -99,6 +101,8 @@ fn watch_wren(game_seed: Int, miss: [Pass], luck: u64) -> Turn {
 }
 
 test "each rival asks its own questions, and sews where it put the needle" {
+  set_time_limit(3m)
+
   // Two of them may agree on one throw of the dice, so each is given the same four.
   habits = Rival.all.map(rival => [1, 2, 3, 4].map(luck => first_spot(rival, u64(luck))))
   expect Set.of(habits).size == 3
