@@ -45,11 +45,14 @@ test "each new game has a new pattern" {
   expect drawn(tab, ".satin .band:first-child") != first_band
 }
 
-test "a saved game that breaks the rules is dropped" {
+test "a saved game that breaks the rules is refused out loud, and isn't erased" {
+  broken = `{"players":[{"name":"Ada"}],"events":["next_round"]}`
   tab = open_tab("/")
-  tab.store(:local, "game", `{"players":[{"name":"Ada"}],"events":["next_round"]}`)
+  tab.store(:local, "game", broken)
   tab.click("Resume your game")
-  expect tab.is_visible("Start a new game") and not tab.is_visible("Resume your game")
+  expect tab.stored(:local, "game") == broken
+  expect tab.is_visible("Start a new game")
+    and tab.is_visible("That game can’t be resumed, since its moves don’t fit these rules.")
 }
 
 test "starting a game in the middle of the demonstration leaves the ink at rest" {
