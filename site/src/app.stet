@@ -16,6 +16,9 @@ claim never uses session.sew except [session.ask, session.play_for_rival]
 // `leave` is listed because it stops a call that's under way.
 claim never uses session.try_call except [session.call, session.play_for_rival, session.leave]
 
+// Only a new game or a move writes to the browser's storage.
+claim never uses Storage.set except [session.start, session.save]
+
 view Page() {
   // On a phone, the button that begins a game is far down the page.
   task return_to_top {
