@@ -1,4 +1,5 @@
 // The page: the hoop on one side, and either the lobby or the game's controls on the other.
+import widgets/toasts
 import ./rules/record { Record }
 import ./rules/round { Round }
 import ./state/session
@@ -36,5 +37,6 @@ view Page() {
       <Panel/>
     }
     if session.is_help_open { <Help/> }
+    <toasts.ToastList/>
   </main>
 }

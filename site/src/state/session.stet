@@ -1,6 +1,7 @@
 // The game that's being played, and what the table is doing just now.
 import random
 import storage
+import widgets/toasts
 import ../rules/clues { Tangle }
 import ../rules/combs { Pass }
 import ../rules/game { Game }
@@ -32,21 +33,23 @@ fn any_seed() -> Int { Random.below(1_000_000_000) }
 
 pub fn player(seat: Int) -> Player { @players.get(seat) else Player { name: "Nobody" } }
 
-pub fn start(take seated: List<Player>) { open(Record { seed: any_seed(), players: seated }) }
+pub fn start(take seated: List<Player>) {
+  @saved.set(Record { seed: any_seed(), players: seated })
+  resume()
+}
 
-pub fn resume() { open(@saved.value) }
-
-fn open(take opened: Record) {
-  replayed = opened.replay() else {
-    @saved.set(Record {})
+pub fn resume() {
+  replayed = @saved.value.replay() else {
+    warn("That game can’t be resumed, since its moves don’t fit these rules.")
     return
   }
 
-  @saved.set(opened)
-  @history = opened
+  @history = @saved.value
   @current = replayed
   settle()
 }
+
+fn warn(text: Str) { toasts.show(text, kind: :warning, duration: 12s) }
 
 // Shows the round as it stands, with nothing under way.
 fn settle() {

@@ -1,5 +1,5 @@
 import test_tabs { css, open_tab, wait }
-import ../helpers { drawn }
+import ../helpers { drawn, sew_from_middle }
 
 with test_tabs
 
@@ -63,4 +63,18 @@ test "starting a game in the middle of the demonstration leaves the ink at rest"
   tab.click("Start a new game")
   wait(1s)
   expect tab.count(css(".moving-comb")) == 0 and tab.count(css(".satin")) == 1
+}
+
+test "a game can be started, left and resumed in a browser that won't save it" {
+  tab = open_tab("/")
+  tab.set_storage_full(true)
+  tab.click("Wren")
+  tab.click("Heron")
+  tab.click("Start a new game")
+  for threads in 1..=2 {
+    sew_from_middle(tab, 1)
+    tab.click("Menu")
+    tab.click("Resume your game")
+    expect tab.count(css(".thread")) == threads
+  }
 }
