@@ -1,5 +1,5 @@
 import test_tabs { css, open_tab, wait }
-import ../helpers { drawn, sew_from_middle }
+import ../helpers { drawn, open_game, rounds_won, sew_from_middle }
 
 with test_tabs
 
@@ -43,6 +43,20 @@ test "each new game has a new pattern" {
   tab.click("Menu")
   tab.click("Start a new game")
   expect drawn(tab, ".satin .band:first-child") != first_band
+}
+
+test "an unfinished game is replaced only once the player has agreed" {
+  tab = open_game(["Ada"], events: rounds_won(3))
+  unfinished = tab.stored(:local, "game")
+  tab.reload()
+  tab.press_in("Name of marbler 1", "enter")
+  expect tab.stored(:local, "game") == unfinished
+  tab.click("Keep it")
+  expect tab.stored(:local, "game") == unfinished
+
+  tab.click("Start a new game")
+  tab.click("Replace it")
+  expect tab.texts(css(".name")) == ["You", "Wren", "Heron"]
 }
 
 test "a saved game that breaks the rules is refused out loud, and isn't erased" {
