@@ -1,4 +1,5 @@
 // The page: the hoop on one side, and either the lobby or the game's controls on the other.
+import widgets/dialog
 import widgets/toasts
 import ./rules/record { Record }
 import ./rules/round { Round }
@@ -19,6 +20,11 @@ claim never uses session.try_call except [session.call, session.play_for_rival, 
 
 // Only a new game or a move writes to the browser's storage.
 claim never uses Storage.set except [session.start, session.save]
+
+// A new game doesn't replace an unfinished one unless the player agrees.
+claim before session.start(_) {
+  Record.is_unfinished returned false or dialog.confirm returned true
+}
 
 view Page() {
   // On a phone, the button that begins a game is far down the page.

@@ -29,6 +29,12 @@ pub fn Record.replay(self) -> Game? {
   replayed
 }
 
+// Whether it has moves that someone may want to carry on from. A game that doesn't replay counts,
+// since another version of the page may have saved it.
+pub fn Record.is_unfinished(self) -> Bool {
+  not @events.is_empty() and not (@replay()?.is_over() else false)
+}
+
 // People sit before rivals, and anyone who gave no name gets one.
 pub fn seating(names: [Text], chosen: [Rival]) -> List<Player> {
   var players = List<Player>()

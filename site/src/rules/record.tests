@@ -1,3 +1,4 @@
+import ../helpers { puzzle_of, rounds_won, seed }
 import ./point { Point }
 
 const alone: List<Player> = [Player { name: "Ada" }]
@@ -16,4 +17,15 @@ test "a record that breaks the rules is refused" {
   expect Record { players: List.filled(5, alone[0]) }.replay() is none
   expect Record { players: alone, events: [:next_round] }.replay() is none
   expect Record { players: alone, events: [:played(:ask(far_away, 0))] }.replay() is none
+}
+
+test "a game is unfinished from its first move until its last round is won" {
+  whole_game = rounds_won(4) + [:played(:call(puzzle_of(:peacock).secret))]
+  made = each(0..=9)
+  expect Record { seed, players: alone, events: whole_game[..made] }.is_unfinished()
+    == (0 < made < 9)
+}
+
+test "a game that doesn't replay isn't taken for a finished one" {
+  expect Record { players: alone, events: [:next_round] }.is_unfinished()
 }
