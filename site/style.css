@@ -36,13 +36,24 @@ h2 {
   text-transform: uppercase;
 }
 
-button:where(:not(.primary, .ghost, .plain, .link)) {
+dialog.confirm { color: var(--ink); background: var(--paper) }
+
+dialog.confirm h2 {
+  color: inherit;
+  font: italic 500 1.5rem var(--font-heading);
+  letter-spacing: normal;
+  text-transform: none;
+}
+
+button:where(:not(.primary, .danger, .ghost, .plain, .link)) {
   color: var(--ink);
   background: #fffdf6;
   border: 1px solid var(--seam);
 }
 
-button:where(:not(.primary, .ghost, .plain, .link, :disabled):hover) { background: #f7e9c8 }
+button:where(:not(.primary, .danger, .ghost, .plain, .link, :disabled):hover) {
+  background: #f7e9c8;
+}
 
 .aside { color: var(--faded); font-size: 0.92rem; font-weight: 400; line-height: 1.3 }
 

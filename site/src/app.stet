@@ -43,6 +43,7 @@ view Page() {
       <Panel/>
     }
     if session.is_help_open { <Help/> }
+    <dialog.ConfirmDialog/>
     <toasts.ToastList/>
   </main>
 }

@@ -1,6 +1,7 @@
 // The game that's being played, and what the table is doing just now.
 import random
 import storage
+import widgets/dialog
 import widgets/toasts
 import ../rules/clues { Tangle }
 import ../rules/combs { Pass }
@@ -33,7 +34,24 @@ fn any_seed() -> Int { Random.below(1_000_000_000) }
 
 pub fn player(seat: Int) -> Player { @players.get(seat) else Player { name: "Nobody" } }
 
-pub fn start(take seated: List<Player>) {
+pub action new_game(seated: List<Player>) {
+  skip if running
+
+  if @saved.value.is_unfinished() {
+    is_agreed = await dialog.confirm(
+      "Replace your unfinished game?",
+      detail: "This browser keeps only one game.",
+      accept: "Replace it",
+      decline: "Keep it",
+      is_destructive: true,
+    )
+    if not is_agreed { return }
+  }
+
+  start(seated)
+}
+
+fn start(take seated: List<Player>) {
   @saved.set(Record { seed: any_seed(), players: seated })
   resume()
 }

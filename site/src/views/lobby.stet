@@ -22,7 +22,7 @@ fn invite(rival: Rival, is_invited: Bool) {
 }
 
 pub view Lobby() {
-  <form class="lobby" on.submit={session.start(seating(@names, @chosen))}>
+  <form class="lobby" on.submit={session.new_game(seating(@names, @chosen))}>
     <h1>"Uncomb " <em>"the"</em> " Feather"</h1>
     <p class="pitch">
       "These feathers began as round drops of ink. Race your rivals to name the comb strokes "

@@ -77,7 +77,7 @@ view Choices() {
       "Back to the feathers"
     </button>
   } else if session.current.is_over() {
-    <button class="primary" autofocus on.click={session.start(session.players)}>
+    <button class="primary" autofocus on.click={session.new_game(session.players)}>
       "Play again"
     </button>
   } else if session.phase == :won {
