@@ -121,16 +121,22 @@ fn first_spot(rival: Rival, luck: u64) -> Point {
   }
 }
 
-test "two tabs on one game each carry on, and the later move is the one that's saved" {
-  first = open_game(["Ada", "Bo"])
-  second = test_tabs.open_tab("/")
-  second.click("Resume your game")
-  sew_from_middle(first, 1)
-  sew_from_middle(second, 2)
-  expect first.texts(css(".clue")) == ["Pass 1: 3 mm down"]
-  first.reload()
-  first.click("Resume your game")
-  expect first.texts(css(".clue")) == ["Pass 2: 32 mm right"]
+test "a tab that has fallen behind can't undo another's moves, and can catch up" {
+  behind = open_game(["Ada", "Bo"])
+  ahead = test_tabs.open_tab("/")
+  ahead.click("Resume your game")
+  sew_from_middle(ahead, 2)
+  sew_from_middle(ahead, 2)
+  played = ahead.stored(:local, "game")
+  sew_from_middle(behind, 1)
+  expect behind.stored(:local, "game") == played
+
+  // The move wasn't made, so its thread mustn't show.
+  expect behind.count(css(".thread")) == 0
+  expect behind.is_visible("Another tab has played since, so that move wasn’t made.")
+  behind.click("Resume your game")
+  sew_from_middle(behind, 1)
+  expect behind.texts(css(".thread text")) == ["2", "2", "1"]
 }
 
 test "someone who only dawdles sees the rivals play a whole game out" {
