@@ -1,4 +1,5 @@
 import clock { FakeRandom }
+import json
 import test_tabs { BrowserTab, css, wait }
 import ../helpers {
   center, headline, lay, open_game, puzzle_of, resume_game, rounds_won, sew_from_middle,
@@ -137,6 +138,30 @@ test "a tab that has fallen behind can't undo another's moves, and can catch up"
   behind.click("Resume your game")
   sew_from_middle(behind, 1)
   expect behind.texts(css(".thread text")) == ["2", "2", "1"]
+}
+
+test "however two tabs and their rivals take turns, the saved game only grows" {
+  set_time_limit(3m)
+  var rng = random.new(each(0..4))
+  tabs = [0, 1].map(_ => open_game(["Ada"], rivals: [:magpie]))
+  for tab in tabs { tab.set_frame_rate(1) }
+
+  var kept = stored_game(tabs[0])
+  for _ in 0..30 {
+    tab = tabs[rng.below(2)]
+    if tab.is_visible("Resume your game") { tab.click("Resume your game") } else { carry_on(tab) }
+    wait(1s * rng.below(4))
+    now = stored_game(tab)
+    expect now.events.starts_with(kept.events) and Record { ..now, events: kept.events } == kept
+    kept = now
+  }
+
+  // Refusing every move wouldn't do.
+  expect kept.events.has(:next_round)
+}
+
+fn stored_game(tab: BrowserTab) -> Record {
+  json.decode<Record>(tab.stored(:local, "game") else panic("nothing is saved"))
 }
 
 test "someone who only dawdles sees the rivals play a whole game out" {
