@@ -83,15 +83,27 @@ fn settle() {
 
 pub fn leave() {
   try_call.stop()
+  show_lobby()
+}
+
+fn show_lobby() {
   rewind.clear()
   @phase = :lobby
 }
 
 pub fn show_help(is_open: Bool) { @is_help_open = is_open }
 
-fn save(take event: Event) {
+// If another tab has played since, this goes back to the lobby instead, and returns false.
+fn save(take event: Event) -> Bool {
   @history.events.push(event)
+  if not @history.can_replace(@saved.value) {
+    show_lobby()
+    warn("Another tab has played since, so that move wasn’t made.")
+    return false
+  }
+
   @saved.set(@history)
+  true
 }
 
 pub fn place_needle(spot: Point) {
@@ -109,7 +121,7 @@ fn sew(spot: Point, step: Int) {
   }
 
   @needle = none
-  if @current.play(:ask(spot, step)) { save(:played(:ask(spot, step))) }
+  if @current.play(:ask(spot, step)) { _ = save(:played(:ask(spot, step))) }
 }
 
 pub fn call(take recipe: List<Pass>) {
@@ -122,11 +134,11 @@ action try_call(recipe: List<Pass>) {
   skip if running
 
   claim before save(event) { event == :played(:call(recipe)) }
-  claim before rewind.play(passes) { passes == recipe and save called }
+  claim before rewind.play(passes) { passes == recipe and save returned true }
   claim before Round.play(_, move) { move == :call(recipe) and rewind.play returned _ }
 
   if not @current.round.allows(:call(recipe)) { return }
-  save(:played(:call(recipe)))
+  if not save(:played(:call(recipe))) { return }
   @phase = :calling
   await rewind.play(recipe)
   _ = @current.play(:call(recipe))
@@ -149,9 +161,7 @@ pub fn smooth_out() {
 pub fn next_round() {
   claim before save(event) { event == :next_round and Game.next_round returned true }
 
-  if not @current.next_round() { return }
-  save(:next_round)
-  settle()
+  if @current.next_round() and save(:next_round) { settle() }
 }
 
 // A rival is given only the public evidence, and dice that have nothing to do with the game's seed.

@@ -140,6 +140,22 @@ test "a tab that has fallen behind can't undo another's moves, and can catch up"
   expect behind.texts(css(".thread text")) == ["2", "2", "1"]
 }
 
+test "a call in an old tab neither replaces a newer game nor shows how it would end" {
+  older = open_game(["Ada"])
+  newer = open_game(["Bo"]).stored(:local, "game")
+  helpers.call(older, ["Wide pull down", "Wide pull right"])
+  expect older.is_visible("Resume your game")
+  wait(6s)
+  expect older.is_visible("Resume your game") and older.stored(:local, "game") == newer
+}
+
+test "if the browser's storage is cleared, the next move saves the whole game again" {
+  tab = open_game(["Ada"], events: rounds_won(1))
+  tab.store(:local, "game", none)
+  sew_from_middle(tab, 1)
+  expect stored_game(tab).events == rounds_won(1) + [:played(:ask(Point {}, 0))]
+}
+
 test "however two tabs and their rivals take turns, the saved game only grows" {
   set_time_limit(3m)
   var rng = random.new(each(0..4))
