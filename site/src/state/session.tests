@@ -49,6 +49,17 @@ test "a rival waits while the rules are being read" {
   expect headline(tab) == "Your turn"
 }
 
+test "opening the rules doesn't make a rival take back its needle" {
+  tab = open_game([""], rivals: [:heron], events: rounds_won(1))
+  wait(2500ms)
+  pushed = tab.attribute(css(".needle"), "transform")
+  tab.click("How to play")
+  tab.click("Got it")
+  wait(4s)
+  spot = center(tab, ".hole")
+  expect pushed == "translate({spot.x} {spot.y})"
+}
+
 test "a revealing question hands a rival the answer" {
   // These leave one doubt, whether the first pull was wide or close. The next thread settles it.
   asked: List<Event> = [
