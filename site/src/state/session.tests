@@ -49,13 +49,30 @@ test "a rival waits while the rules are being read" {
   expect headline(tab) == "Your turn"
 }
 
-test "opening the rules doesn't make a rival take back its needle" {
-  tab = open_game([""], rivals: [:heron], events: rounds_won(1))
+test "however its turn is interrupted, a rival sews where it first put its needle" {
+  set_time_limit(2m)
+  miss = puzzle_of(:kingfisher).secret.reversed()
+  events = rounds_won(1) + [:played(:ask(Point {}, 0)), :played(:call(miss))]
+  tab = open_game([""], rivals: [Rival.all[each(0..3)]], events: events)
+  interruptions: List<List<Text>> = [
+    ["How to play", "Got it"],
+    ["Look again", "Back to the feathers"],
+    ["Menu", "Resume your game"],
+    ["reload", "Resume your game"],
+  ]
+
   wait(2500ms)
   pushed = tab.attribute(css(".needle"), "transform")
-  tab.click("How to play")
-  tab.click("Got it")
-  wait(4s)
+  for steps in interruptions {
+    for step in steps {
+      if step == "reload" { tab.reload() } else { tab.click(step) }
+    }
+
+    wait(2500ms)
+    expect tab.attribute(css(".needle"), "transform") == pushed
+  }
+
+  wait(1s)
   spot = center(tab, ".hole")
   expect pushed == "translate({spot.x} {spot.y})"
 }
