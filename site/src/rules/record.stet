@@ -1,5 +1,6 @@
 // What's saved of a game: who's playing, and enough to play it all again.
 import json { Json }
+import random { Rng }
 import ./game { Game }
 import ./rivals { Rival }
 import ./round { Move }
@@ -11,7 +12,21 @@ pub data Player is Json { name: Text, rival: Rival? = none }
 pub type Event = played(Move) | next_round
 pub Event is Json
 
-pub data Record is Json { seed: Int = 0, players: List<Player> = [], events: List<Event> = [] }
+// `seed` deals the puzzles, and `luck` throws the rivals' dice.
+pub data Record is Json {
+  seed: Int = 0,
+  luck: Int = 0,
+  players: List<Player> = [],
+  events: List<Event> = [],
+}
+
+// The dice for the coming turn. They're the same however often it's begun, so nobody can make a
+// rival choose again by interrupting it.
+pub fn Record.dice(self) -> Rng { random.stream(@luck, @events.size) }
+
+pub proof fn dice_owe_nothing_to_the_deal(played: Record, seed: Int) {
+  claim identical(Record { ..played, seed }.dice(), played.dice())
+}
 
 // Returns none if this isn't a game that could have been played.
 pub fn Record.replay(self) -> Game? {

@@ -40,3 +40,20 @@ test "a record can replace only a blank one, or an earlier part of itself" {
   expect not played.can_replace(Record { ..earlier, seed: seed + 1 })
   expect not played.can_replace(Record { ..earlier, players: alone + alone })
 }
+
+test "every turn of every game has dice of its own" {
+  var throws = Set<Int>()
+  for luck in 0..3 {
+    for turn in 0..3 {
+      var dice = Record { luck, events: List.filled(turn, Event.next_round) }.dice()
+      throws.add(dice.below(1_000_000))
+    }
+  }
+
+  expect throws.size == 9
+}
+
+test "a game that was saved with no luck in it can be resumed" {
+  text = `{"seed":9,"players":[{"name":"Ada"}],"events":[{"played":{"ask":[{"x":0,"y":0},0]}}]}`
+  expect json.decode<Record>(text).replay()?.round.log.size == 1
+}

@@ -1,5 +1,4 @@
 // The game that's being played, and what the table is doing just now.
-import random
 import storage
 import widgets/dialog
 import widgets/toasts
@@ -52,7 +51,7 @@ pub action new_game(seated: List<Player>) {
 }
 
 fn start(take seated: List<Player>) {
-  @saved.set(Record { seed: any_seed(), players: seated })
+  @saved.set(Record { seed: any_seed(), luck: any_seed(), players: seated })
   resume()
 }
 
@@ -170,11 +169,7 @@ task play_for_rival {
   restart on @history.events.size
 
   claim before Rival.choose(_, evidence, dice) {
-    last Round.evidence returned evidence and last random.new returned dice
-  }
-
-  claim before random.new(number) {
-    any any_seed() returned drawn { number == drawn }
+    last Round.evidence returned evidence and last Record.dice returned dice
   }
 
   // It chooses once, so the page can't ask again until it likes the answer.
@@ -196,7 +191,7 @@ task play_for_rival {
   rival = @mover.rival else return
   @needle = none
   await sleep(2200ms)
-  var dice = random.new(any_seed())
+  var dice = @history.dice()
   match rival.choose(@current.round.evidence(), edit dice) {
     :call(recipe) => try_call(recipe)
     :ask(spot, step) => {

@@ -1,5 +1,5 @@
-import clock { FakeRandom }
 import json
+import random
 import test_tabs { BrowserTab, css, wait }
 import ../helpers {
   center, headline, lay, open_game, puzzle_of, resume_game, rounds_won, sew_from_middle,
@@ -101,7 +101,7 @@ test "with the same clues and dice, a rival makes the same call whatever the sec
   miss = [Pass { teeth: :wide, motion: :zigzag, heading: :down }, secrets[0][1]]
   expect Set.of(secrets).size == 3 and secrets.all(secret => secret[1] == miss[1])
 
-  luck = u64(each(1..=4))
+  luck = each(1..=4)
   turns = seeds.map(number => watch_wren(number, miss, luck))
   expect turns.all(turn => turn.called == turns[0].called)
   expect turns.map(turn => turn.headline).sorted() == [
@@ -113,41 +113,57 @@ test "with the same clues and dice, a rival makes the same call whatever the sec
 
 data Turn { called: List<Text>, headline: Text }
 
-// Plays Wren's turn after someone else's wrong call. `luck` decides the page's random numbers.
-fn watch_wren(game_seed: Int, miss: [Pass], luck: u64) -> Turn {
-  with Random = FakeRandom { seed: luck } {
-    tab = resume_game(Record {
-      seed: game_seed,
-      players: seating([""], [:wren]),
-      events: [:played(:call(miss))],
-    })
+// Plays Wren's turn after someone else's wrong call.
+fn watch_wren(game_seed: Int, miss: [Pass], luck: Int) -> Turn {
+  tab = resume_game(Record {
+    seed: game_seed,
+    luck,
+    players: seating([""], [:wren]),
+    events: [:played(:call(miss))],
+  })
 
-    wait(9s)
-    turn = Turn { called: tab.texts(css(".replay .caption")), headline: headline(tab) }
-    tab.close()
-    turn
-  }
+  wait(9s)
+  turn = Turn { called: tab.texts(css(".replay .caption")), headline: headline(tab) }
+  tab.close()
+  turn
 }
 
 test "each rival asks its own questions, and sews where it put the needle" {
   set_time_limit(3m)
 
   // Two of them may agree on one throw of the dice, so each is given the same four.
-  habits = Rival.all.map(rival => [1, 2, 3, 4].map(luck => first_spot(rival, u64(luck))))
+  habits = Rival.all.map(rival => [1, 2, 3, 4].map(luck => first_spot(rival, luck)))
   expect Set.of(habits).size == 3
 }
 
-fn first_spot(rival: Rival, luck: u64) -> Point {
-  with Random = FakeRandom { seed: luck } {
-    tab = open_game([""], rivals: [rival], events: rounds_won(1))
-    wait(2500ms)
-    pushed = tab.attribute(css(".needle"), "transform")
-    wait(1s)
-    spot = center(tab, ".hole")
-    expect pushed == "translate({spot.x} {spot.y})"
-    tab.close()
-    spot
+fn first_spot(rival: Rival, luck: Int) -> Point {
+  tab = resume_game(Record {
+    seed: helpers.seed,
+    luck,
+    players: seating([""], [rival]),
+    events: rounds_won(1),
+  })
+
+  wait(2500ms)
+  pushed = tab.attribute(css(".needle"), "transform")
+  wait(1s)
+  spot = center(tab, ".hole")
+  expect pushed == "translate({spot.x} {spot.y})"
+  tab.close()
+  spot
+}
+
+test "each new game draws the rivals' luck afresh, and apart from its deal" {
+  tab = test_tabs.open_tab("/")
+  var drawn = Set<Int>()
+  for _ in 0..2 {
+    tab.click("Start a new game")
+    drawn.add(stored_game(tab).seed)
+    drawn.add(stored_game(tab).luck)
+    tab.click("Menu")
   }
+
+  expect drawn.size == 4
 }
 
 test "a tab that has fallen behind can't undo another's moves, and can catch up" {
