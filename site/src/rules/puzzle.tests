@@ -50,3 +50,9 @@ test "a near miss spoils a puzzle, unless some drop shows it up" {
   expect Puzzle.checked(rack, [small, one_drop[0]], [down]) is not none
   expect Puzzle.checked(rack, [one_drop[0], small], [down]) is not none
 }
+
+test "a drop beyond the hoop can't be all that shows up a near miss" {
+  small = Drop { center: Point {}, radius: 420, silks: [0] }
+  hidden = Drop { center: Point { x: 13_500 }, radius: 3000, silks: [0] }
+  expect Puzzle.checked(rack, [small, hidden], [down]) is none
+}
