@@ -23,6 +23,14 @@ pub data Drop { center: Point, radius: Int, silks: List<Int> }
 // A band's inner radius is the outer radius of the next one.
 pub fn Drop.band_radius(self, band: Int) -> Int { @radius * (@silks.size - band) / @silks.size }
 
+// The drops that players will see whole, once the circles are back.
+pub fn in_sight(drops: [Drop]) -> List<Drop> {
+  drops.filter(
+    drop => drop.radius <= hoop_radius
+      and drop.center.is_within(hoop_radius - drop.radius, Point {})
+  )
+}
+
 pub fn scatter(edit rng: Rng) -> List<Drop> {
   var drops = List<Drop>()
   for index in 0..most_drops {

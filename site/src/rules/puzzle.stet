@@ -1,7 +1,7 @@
 // A pattern, and the one recipe that undoes it.
 import math { tau }
 import ./combs { Pass, comb, uncomb }
-import ./drops { Drop }
+import ./drops { Drop, in_sight }
 import ./point { Point }
 
 // A drop is judged by this many specks around its rim.
@@ -17,11 +17,12 @@ pub type Puzzle {
   pub readonly secret: List<Pass>,
 }
   claim @secret.size > 0 and is_from(@rack, @secret)
-  // The secret undoes the pattern. No other recipe of its length or less does, even with repeats.
+  // The secret undoes the pattern. No other recipe of its length or less does, even with repeats,
+  // and that can be seen inside the hoop.
   claim undoes(@secret, @secret, @drops)
   claim every other: List<Pass> {
     if other.size <= @secret.size and is_from(@rack, other) and other != @secret {
-      not undoes(other, @secret, @drops)
+      not undoes(other, @secret, @drops) and not undoes(other, @secret, in_sight(@drops))
     }
   }
 
