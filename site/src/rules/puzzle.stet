@@ -17,12 +17,12 @@ pub type Puzzle {
   pub readonly secret: List<Pass>,
 }
   claim @secret.size > 0 and is_from(@rack, @secret)
-  // The secret undoes the pattern. No other recipe of its length or less does, even with repeats,
-  // and that can be seen inside the hoop.
-  claim undoes(@secret, @secret, @drops)
+  // The secret undoes the drops that players can see. No other recipe of its length or less does,
+  // even with repeats.
+  claim undoes(@secret, @secret, in_sight(@drops))
   claim every other: List<Pass> {
     if other.size <= @secret.size and is_from(@rack, other) and other != @secret {
-      not undoes(other, @secret, @drops) and not undoes(other, @secret, in_sight(@drops))
+      not undoes(other, @secret, in_sight(@drops))
     }
   }
 
@@ -33,7 +33,8 @@ pub fn Puzzle.checked(rack: [Pass], drops: [Drop], secret: [Pass]) -> Puzzle? {
   }
 
   if secret.is_empty() or not is_from(rack, secret) { return none }
-  if not undoes(secret, secret, drops) or has_other_answer(rack, drops, secret, []) { return none }
+  seen = in_sight(drops)
+  if not undoes(secret, secret, seen) or has_other_answer(rack, seen, secret, []) { return none }
   Puzzle { rack, drops, secret }
 }
 

@@ -2,6 +2,7 @@
 import json { Json }
 import ./clues { Clue, Evidence, Tangle, count_lifted, sew }
 import ./combs { Pass }
+import ./drops { in_sight }
 import ./point { Point, hoop_radius }
 import ./puzzle { Puzzle, is_from, undoes }
 
@@ -67,9 +68,10 @@ pub fn Round.play(edit self, move: Move) -> Bool {
   claim identical(@puzzle, old @puzzle)
   claim if old @winner is not none { @winner == old @winner }
 
-  // A call wins if it really brings the circles back, and nothing else wins.
+  // A call wins if it really brings back the circles in the hoop, and nothing else wins.
   claim if result and move is :call(recipe) {
-    @winner == if undoes(recipe, @puzzle.secret, @puzzle.drops) { some(old @turn) } else { none }
+    is_undone = undoes(recipe, @puzzle.secret, in_sight(@puzzle.drops))
+    @winner == if is_undone { some(old @turn) } else { none }
   }
 
   claim if move is :ask(_, _) { @winner == old @winner }
