@@ -20,6 +20,7 @@ pub fn Game.new(seed: Int, seats: Int) -> Game {
   require seats > 0
   claim result.round.seats == seats and result.round.turn == 0 and Int(result.level) == 0
   claim every seat in 0..seats { result.score(seat) == 0 }
+  claim result.round.winner is none and result.round.log.is_empty()
 
   level = Level.all[0]
   Game { seed, level, round: deal(seed, level, seats) }
@@ -71,7 +72,11 @@ pub fn Game.finished_round(self, level: Level) -> Round? {
   @earlier.get(Int(level))
 }
 
-pub fn Game.is_over(self) -> Bool { @round.winner is not none and @level == Level.all.last() }
+pub fn Game.is_over(self) -> Bool {
+  claim result == every level: Level { @finished_round(level) is not none }
+
+  @round.winner is not none and @level == Level.all.last()
+}
 
 // Returns false if this round hasn't been won yet, or was the last.
 pub fn Game.next_round(edit self) -> Bool {
@@ -82,6 +87,9 @@ pub fn Game.next_round(edit self) -> Bool {
   claim if result {
     Int(@level) == Int(old @level) + 1 and @round.turn == Int(@level) % @round.seats
   }
+
+  // The new round is open, and has no clue that nobody asked for.
+  claim if result { @round.winner is none and @round.log.is_empty() }
 
   if @round.winner is none { return false }
   next = Level.all.get(Int(@level) + 1) else return false

@@ -110,6 +110,8 @@ pub fn place_needle(spot: Point) {
 }
 
 pub fn ask(step: Int) {
+  claim before sew(spot, asked) { @is_persons_turn and @needle == spot and asked == step }
+
   if @is_persons_turn and @needle is some(spot) { sew(spot, step) }
 }
 
@@ -124,6 +126,8 @@ fn sew(spot: Point, step: Int) {
 }
 
 pub fn call(take recipe: List<Pass>) {
+  claim before try_call(called) { @is_persons_turn and called == recipe }
+
   if @is_persons_turn { try_call(recipe) }
 }
 
