@@ -122,7 +122,8 @@ fn sew(spot: Point, step: Int) {
   }
 
   @needle = none
-  if @current.play(:ask(spot, step)) { _ = save(:played(:ask(spot, step))) }
+  if not @current.play(:ask(spot, step)) { panic("only allowed questions are asked") }
+  _ = save(:played(:ask(spot, step)))
 }
 
 pub fn call(take recipe: List<Pass>) {
@@ -140,11 +141,11 @@ action try_call(recipe: List<Pass>) {
   claim before rewind.play(passes) { passes == recipe and save returned true }
   claim before Round.play(_, move) { move == :call(recipe) and rewind.play returned _ }
 
-  if not @current.round.allows(:call(recipe)) { return }
+  if not @current.round.allows(:call(recipe)) { panic("only allowed calls are made") }
   if not save(:played(:call(recipe))) { return }
   @phase = :calling
   await rewind.play(recipe)
-  _ = @current.play(:call(recipe))
+  if not @current.play(:call(recipe)) { panic("nobody moves while the combs run") }
   settle()
   look_at_tangle(@current.round.log.size - 1)
 }
