@@ -142,3 +142,15 @@ test "the fullest table and rack fit a small phone, with the heading clear of th
   hoop = tab.bounding_box(css(".hoop"))
   expect tab.bounding_box(css("h1")).y >= hoop.y + hoop.height
 }
+
+test "the tablecloth reaches the bottom of the window, in a game and in the lobby" {
+  set_time_limit(2m)
+  tab = open_game(["Ada"])
+  for button in ["Menu", "Resume your game"] {
+    tab.click(button)
+    for (width, height) in [(1280, 800), (1024, 1366), (820, 1180)] {
+      tab.resize(width, height)
+      expect tab.bounding_box(css(".worktable")).height >= F64(height)
+    }
+  }
+}
