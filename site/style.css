@@ -78,8 +78,11 @@ button:where(:not(.primary, .danger, .ghost, .plain, .link, :disabled):hover) {
   display: grid;
   grid-template-columns: minmax(0, calc(100dvh - 1.5rem)) clamp(24rem, 41vw, 33rem);
   justify-content: center;
+  align-content: start;
   align-items: start;
   gap: clamp(1rem, 2.5vw, 3rem);
+  box-sizing: border-box;
+  min-height: 100dvh;
   padding: 0.75rem 1.25rem;
   overflow-x: clip;
 }
