@@ -94,7 +94,7 @@ button:where(:not(.primary, .danger, .ghost, .plain, .link, :disabled):hover) {
   position: relative;
   aspect-ratio: 1;
   border-radius: 50%;
-  outline-offset: -0.8rem;
+  outline-offset: -2px; /* Any further in, and the wood of a small hoop would hide it. */
   user-select: none;
   -webkit-tap-highlight-color: transparent;
 }
