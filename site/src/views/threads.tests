@@ -1,5 +1,5 @@
 import random
-import test_tabs { BrowserTab, css }
+import test_tabs { BoundingBox, BrowserTab, css }
 import ../helpers { center, drawn, open_game, puzzle_of, rounds_won, sew_from_middle }
 import ../rules/combs { uncomb }
 import ../rules/drops { any_spot }
@@ -57,4 +57,40 @@ test "while a rival thinks, the prompt says who sewed the last thread and where 
   tab = open_game(["Ada"], rivals: [:heron])
   sew_from_middle(tab, 2)
   expect tab.is_visible("Ada sewed pass 2: 32 mm right.")
+}
+
+// Whether everything that matches `upper` is painted after everything that matches `lower`.
+fn lies_over(tab: BrowserTab, upper: Str, lower: Str) -> Bool {
+  tab.count(css(":is({upper}, :has({upper})) ~ :is({lower}, :has({lower}))")) == 0
+}
+
+test "following one speck through several passes hides no ring, arrowhead or number" {
+  set_time_limit(2m)
+  tab = open_game(["Ada", "Bo"], events: rounds_won(4))
+  sew_from_middle(tab, 1)
+  sew_from_middle(tab, 2)
+  tab.click("Wide wave right")
+  expect tab.texts(css(".clue")) == ["Pass 2: 25 mm down, swaying", "Pass 1: 20 mm right, swaying"]
+  expect lies_over(tab, ring, ".floss") and lies_over(tab, ".tip", ring)
+  expect tab.texts(css(".hoop text")) == ["1", "2"]
+  ends = tab.bounding_boxes(css(".tip, {ring}"))
+  for button in tab.bounding_boxes(css(".toggle")) {
+    expect ends.all(end => gap(button, end) > 0.0)
+  }
+
+  sew_from_middle(tab, 3)
+  expect tab.is_visible("Pass 3: 2 mm left")
+  arrowhead = tab.bounding_box(css(".seat-1 .tip"))
+  line = css(".clue", text: "Pass 2: 25 mm down, swaying")
+  if each(true, false) { tab.hover(line) } else { tab.focus(line) }
+  expect tab.bounding_boxes(css(".tip")).last() == arrowhead
+}
+
+const ring = `circle[r="280"]`
+
+// The space between two round things, from their boxes.
+fn gap(one: BoundingBox, other: BoundingBox) -> F64 {
+  dx = one.x - other.x + (one.width - other.width) / 2.0
+  dy = one.y - other.y + (one.height - other.height) / 2.0
+  dx.hypot(dy) - (one.width + other.width) / 2.0
 }
