@@ -1,9 +1,11 @@
+import math { tau }
 import random
 import test_tabs { BoundingBox, BrowserTab, css }
 import ../helpers { center, drawn, open_game, puzzle_of, rounds_won, sew_from_middle }
 import ../rules/combs { uncomb }
 import ../rules/drops { any_spot }
 import ../rules/levels { Level }
+import ../rules/point { hoop_radius }
 import ../rules/record { Event }
 
 with test_tabs
@@ -93,4 +95,48 @@ fn gap(one: BoundingBox, other: BoundingBox) -> F64 {
   dx = one.x - other.x + (one.width - other.width) / 2.0
   dy = one.y - other.y + (one.height - other.height) / 2.0
   dx.hypot(dy) - (one.width + other.width) / 2.0
+}
+
+test "however threads crowd together, their ends and numbers show, and any can be brought forward" {
+  set_time_limit(3m)
+  level = Level.all[each(0..5)]
+  dealt = puzzle_of(level)
+
+  // Three needles are asked about again and again. Two are close, and one is on the hoop's rim.
+  var rng = random.new(Int(level))
+  first = any_spot(edit rng, 9000.0)
+  needles = [first, first.toward(rng.float() * tau, 500.0), Point { x: -hoop_radius }]
+  asked =
+    List.filled_by(10, index => Event.played(:ask(needles[index % 3], rng.below(level.passes))))
+  tab = open_game(["Ada"], events: rounds_won(Int(level)) + asked)
+  for comb in dealt.rack {
+    tab.click(comb.label())
+    expect_uncovered(tab)
+  }
+
+  expect tab.count(css(".tip")) == 10 and tab.count(css(".toggle")) == 10
+  for index in 0..10 {
+    tab.focus(css(".ledger li:nth-child({10 - index}) .clue"))
+    expect_uncovered(tab)
+    for part in [".floss", ".tip"] {
+      expect tab.bounding_boxes(css(part)).last() == tab.bounding_boxes(css(part))[index]
+    }
+  }
+}
+
+fn expect_uncovered(tab: BrowserTab) {
+  lines = ".shade, .floss, .tether, .forecast path"
+  expect lies_over(tab, ".tip, .toggle, {ring}", lines) and lies_over(tab, ".tip", ring)
+
+  // A ring that was filled in would hide part of its neighbor.
+  expect tab.count(css("{ring}[fill]")) == 0
+
+  picture = tab.bounding_box(css(".hoop"))
+  ends = tab.bounding_boxes(css(".tip, {ring}"))
+  buttons = tab.bounding_boxes(css(".toggle"))
+  for index, button in buttons {
+    expect (ends + buttons[..index]).all(other => gap(button, other) > 0.0)
+    expect 0.0 <= button.x - picture.x <= picture.width - button.width
+    expect 0.0 <= button.y - picture.y <= picture.height - button.height
+  }
 }
