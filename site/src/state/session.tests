@@ -181,7 +181,7 @@ test "a tab that has fallen behind can't undo another's moves, and can catch up"
   expect behind.is_visible("Another tab has played since, so that move wasn’t made.")
   behind.click("Resume your game")
   sew_from_middle(behind, 1)
-  expect behind.texts(css(".thread text")) == ["2", "2", "1"]
+  expect behind.texts(css(".number text")) == ["2", "2", "1"]
 }
 
 test "a call in an old tab neither replaces a newer game nor shows how it would end" {

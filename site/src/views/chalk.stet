@@ -4,6 +4,9 @@ import ../picture/tracks { teeth, track }
 import ../rules/clues { Thread, trail }
 import ../rules/combs { Pass }
 import ./frame { extent }
+import ../rules/point { Point }
+
+const yellow: Literal = "#ffe45e"
 
 pub view Tracks(pass: Pass) {
   <circle r={extent} fill="#14121f" opacity="0.42"/>
@@ -22,12 +25,30 @@ pub view Tracks(pass: Pass) {
   </g>
 }
 
-// Where this pass would have taken a thread's speck. It fits if the thread ends in the ring.
-pub view Forecast(pass: Pass, thread: Thread) {
-  live end = pass.forward(thread.start())
+// The way that this pass would have taken each thread's speck.
+pub view Forecasts(pass: Pass, threads: List<Thread>) {
+  for index, start in starts(pass, threads) key index {
+    <g class="forecast" fill="none" stroke={yellow} stroke-linejoin="round">
+      <path d={path_through(trail(pass, start))} stroke-width="560" opacity="0.75"/>
+    </g>
+  }
+}
 
-  <g class="forecast" fill="none" stroke="#ffe45e" stroke-linejoin="round">
-    <path d={path_through(trail(pass, thread.start()))} stroke-width="560" opacity="0.75"/>
-    <circle cx={@end.x} cy={@end.y} r="280" fill="#14121f" stroke-width="120"/>
+// Where it would have left them. It fits a thread that ends in the middle of its ring. The dark
+// grounds all go first, so that none hides part of another ring.
+pub view ChalkRings(pass: Pass, threads: List<Thread>) {
+  live ends = starts(pass, threads).map(start => pass.forward(start))
+
+  <g fill="#14121f">
+    for index, end in @ends key index { <circle class="ground" cx={end.x} cy={end.y} r="380"/> }
   </g>
+  <g stroke={yellow} stroke-width="120">
+    for index, end in @ends key index {
+      <circle class="ring" cx={end.x} cy={end.y} r="280" fill="none"/>
+    }
+  </g>
+}
+
+fn starts(pass: Pass, threads: [Thread]) -> List<Point> {
+  threads.filter(thread => thread.could_follow(pass.heading)).map(thread => thread.start())
 }

@@ -1,23 +1,39 @@
 // The hoop during a game, with everything that's drawn on it.
+import ../picture/buttons { button_radius }
 import ../picture/marbling { Marbling }
 import ../rules/point { Point, nearest }
+import ../rules/round { Round }
 import ../state/hand
 import ../state/rewind
 import ../state/session
-import ./chalk { Forecast, Tracks }
+import ./chalk { ChalkRings, Forecasts, Tracks }
 import ./cloth { Cloth }
 import ./frame { Layer, extent }
 import ./snarl { Snarl }
-import ./threads { Needle, RunningStitch }
+import ./threads { Arrowhead, InFront, Needle, Number, RunningStitch, Sewn }
+
+live threads = lay_out(session.current.round)
+
+fn lay_out(played: Round) -> List<Sewn> {
+  var found = List<Sewn>()
+  for clue, entry in played.log {
+    :thread(thread) = entry.clue else continue
+    found.push(Sewn { clue, seat: entry.seat, thread, button: thread.start() })
+  }
+
+  places = buttons.place(found.map(sewn => sewn.thread), played.puzzle.rack)
+  List.filled_by(found.size, index => Sewn { ..found[index], button: places[index] })
+}
 
 // A speck may have come from beyond the hoop, so the picture shrinks until every thread fits.
-live reach = session.current.round.log
-    .flat_map(entry => match entry.clue {
-      :thread(thread) => thread.path.map(place => max(place.x.abs(), place.y.abs()) + 1000)
-      :tangle(_) => []
-    })
-    .max()
-  else 0
+live reach = @threads.map(sewn => room_for(sewn)).max() else 0
+
+fn room_for(sewn: Sewn) -> Int {
+  var room = max(sewn.button.x.abs(), sewn.button.y.abs()) + button_radius
+  for place in sewn.thread.path { room = max(room, max(place.x.abs(), place.y.abs()) + 1000) }
+
+  room
+}
 
 live span = max(extent, @reach)
 
@@ -72,23 +88,31 @@ pub view Hoop() {
   </div>
 }
 
+// Each part is drawn for all the threads before the next is, so that no line crosses a number, and
+// only arrowheads lie over the rings.
 view Needlework() {
-  live log = session.current.round.log
-  live lit = hand.spotlight else (@log.size - 1)
+  live lit = hand.spotlight else (session.current.round.log.size - 1)
+  live picked: Sewn? = @threads.first_where(sewn => sewn.clue == hand.spotlight)
+  live clues = @threads.map(sewn => sewn.thread)
 
-  for index, entry in @log key index {
-    :thread(thread) = entry.clue else continue
-    if hand.chalked is some(pass) and thread.could_follow(pass.heading) {
-      <Forecast pass={pass} thread={thread}/>
+  if hand.chalked is some(pass) { <Forecasts pass={pass} threads={@clues}/> }
+  <g>
+    for sewn in @threads {
+      <RunningStitch sewn={sewn} is_lit={sewn.clue == @lit} is_faint={is_faint(sewn)}/>
     }
-    <RunningStitch
-      thread={thread}
-      seat={entry.seat}
-      is_lit={index == @lit}
-      is_faint={hand.spotlight is not none and index != @lit}
-    />
-  }
+    if @picked is some(sewn) { <InFront><RunningStitch sewn={sewn}/></InFront> }
+  </g>
+  <g>
+    for sewn in @threads { <Number sewn={sewn} is_faint={is_faint(sewn)}/> }
+  </g>
+  if hand.chalked is some(pass) { <ChalkRings pass={pass} threads={@clues}/> }
+  <g>
+    for sewn in @threads { <Arrowhead sewn={sewn} is_faint={is_faint(sewn)}/> }
+    if @picked is some(sewn) { <InFront><Arrowhead sewn={sewn}/></InFront> }
+  </g>
   if session.needle is some(spot) {
     <Needle key="{spot.x},{spot.y}" spot={spot} seat={session.current.round.turn}/>
   }
 }
+
+fn is_faint(sewn: Sewn) -> Bool { hand.spotlight is some(clue) and clue != sewn.clue }

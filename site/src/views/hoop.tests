@@ -16,7 +16,7 @@ test "a thread shows how the speck moved, costs the prize a point and ends the t
   expect ends(tab, ".tether path:first-child") == "-3200,0 to 0,0"
   expect tab.attribute(css(".seat-1 .tip"), "transform") == "translate(-3200 0) rotate(90)"
   expect ends(tab, ".seat-1 .floss") == "-3200,-261 to -3200,0"
-  expect tab.texts(css(".thread text")) == ["2", "1"]
+  expect tab.texts(css(".number text")) == ["2", "1"]
   expect tab.texts(css(".ledger strong")) == ["Bo", "Ada"]
   expect tab.texts(css(".clue")) == ["Pass 1: 3 mm down", "Pass 2: 32 mm right"]
   expect tab.texts(css(".stakes")) == ["Round 1 of 5 · worth 8 points"]

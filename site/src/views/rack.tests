@@ -45,7 +45,7 @@ test "chalk shows where a comb would have taken a thread's speck" {
   // The speck is 400 from a tooth of this comb, which would carry it 1100 + 2100 × (10 / 14)².
   tab.click("Close pull down")
   expect ends(tab, ".forecast path") == "-3200,-261 to -3200,1910"
-  expect tab.attribute(css(".forecast circle"), "cy") == "1910"
+  expect tab.attribute(css(".ring"), "cy") == "1910"
   tab.click("Close pull right")
   expect tab.count(css(".forecast")) == 0 and tab.is_visible("No thread runs this comb’s way yet.")
 }

@@ -1,6 +1,7 @@
-.thread, .needle { color: var(--seat); stroke-linecap: round; stroke-linejoin: round }
-.thread { fill: none; transition: opacity 0.2s }
+.thread, .number, .end, .needle { color: var(--seat); stroke-linecap: round; stroke-linejoin: round }
+.thread, .number, .end { fill: none; transition: opacity 0.2s }
 .faint { opacity: 0.2 }
+.in-front :is(.shade, .floss, .tip) { animation: none }
 
 .shade { stroke: #14121f; stroke-width: 270; stroke-dasharray: 1 2; animation: draw 0.6s ease-out }
 .floss { stroke: #fff; stroke-width: 125; stroke-dasharray: 140 220; animation: run 0.9s ease-out }

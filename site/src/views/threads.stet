@@ -3,32 +3,55 @@ import ../picture/marbling { path_through }
 import ../rules/clues { Thread }
 import ../rules/point { Point }
 
-// A thread begins at a button that bears the number of its pass, and ends in an arrowhead.
-pub view RunningStitch(thread: Thread, seat: Int, is_lit: Bool, is_faint: Bool) {
-  live path = path_through(thread.path)
-  live button = thread.start().toward(thread.path[1].bearing(thread.start()), 520.0)
+// A thread in the hoop. `clue` is its place in the round's log.
+pub data Sewn { key clue: Int, seat: Int, thread: Thread, button: Point }
 
-  <g class="thread seat-{seat}" class.faint={is_faint}>
-    if is_lit { <Tether from={thread.end()} to={thread.needle}/> }
+// A thin stalk leads from the button to the start, since the button may have had to stand aside.
+pub view RunningStitch(sewn: Sewn, is_lit: Bool = false, is_faint: Bool = false) {
+  live path = path_through(sewn.thread.path)
+  live stalk = path_through([sewn.button, sewn.thread.start()])
+
+  <g class="thread seat-{sewn.seat}" class.faint={is_faint}>
+    if is_lit {
+      <Tether from={sewn.thread.end()} to={sewn.thread.needle}/>
+    }
+    <g class="stalk">
+      <path d={@stalk} stroke="#fff" stroke-width="130"/>
+      <path d={@stalk} stroke="currentColor" stroke-width="70"/>
+    </g>
     <path class="shade" d={@path} pathLength="1"/>
     <path class="floss" d={@path}/>
-    <Arrowhead from={thread.path[thread.path.size - 2]} to={thread.end()}/>
-    <circle class="toggle" cx={@button.x} cy={@button.y} r="400"/>
-    <text x={@button.x} y={@button.y + 200}>"{thread.step + 1}"</text>
+  </g>
+}
+
+// The button bears the number of the thread's pass.
+pub view Number(sewn: Sewn, is_faint: Bool) {
+  <g class="number seat-{sewn.seat}" class.faint={is_faint}>
+    <circle class="toggle" cx={sewn.button.x} cy={sewn.button.y} r="400"/>
+    <text x={sewn.button.x} y={sewn.button.y + 200}>"{sewn.thread.step + 1}"</text>
   </g>
 }
 
 // A speck that went nowhere gets a knot, since an arrow would have to point somewhere.
-view Arrowhead(from: Point, to: Point) {
-  if from == to {
-    <circle class="tip" cx={to.x} cy={to.y} r="150"/>
-  } else {
-    <path
-      class="tip"
-      d="M20 0l-280 -200l50 200l-50 200z"
-      transform="translate({to.x} {to.y}) rotate({from.bearing(to).to_degrees()})"
-    />
-  }
+pub view Arrowhead(sewn: Sewn, is_faint: Bool = false) {
+  (from, to) = (sewn.thread.path[sewn.thread.path.size - 2], sewn.thread.end())
+
+  <g class="end seat-{sewn.seat}" class.faint={is_faint}>
+    if from == to {
+      <circle class="tip" cx={to.x} cy={to.y} r="150"/>
+    } else {
+      <path
+        class="tip"
+        d="M20 0l-280 -200l50 200l-50 200z"
+        transform="translate({to.x} {to.y}) rotate({from.bearing(to).to_degrees()})"
+      />
+    }
+  </g>
+}
+
+// This goes over a thread that's already drawn. Moving that one would have it sewn all over again.
+pub view InFront(children: view()) {
+  <g class="in-front">children()</g>
 }
 
 // This ties a thread to the hole where its needle went in. It isn't the way that the speck went.

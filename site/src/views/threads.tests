@@ -38,8 +38,8 @@ test "for every pass of every round, the thread that's drawn follows the speck u
     way = List.filled_by(11, leg => pass.slide(start, 100 * leg))
     thread = ".thread:nth-child({step + 1})"
     expect drawn(tab, "{thread} .floss") == way and drawn(tab, "{thread} .shade") == way
-    expect tab.texts(css("{thread} text")) == ["{step + 1}"]
-    expect tab.attribute(css("{thread} .tip"), "transform")
+    expect tab.texts(css(".number:nth-child({step + 1}) text")) == ["{step + 1}"]
+    expect tab.attribute(css(".end:nth-child({step + 1}) .tip"), "transform")
       == "translate({way[10].x} {way[10].y}) rotate({way[9].bearing(way[10]).to_degrees()})"
 
     // The ledger has the newest clue first.
@@ -73,9 +73,9 @@ test "following one speck through several passes hides no ring, arrowhead or num
   sew_from_middle(tab, 2)
   tab.click("Wide wave right")
   expect tab.texts(css(".clue")) == ["Pass 2: 25 mm down, swaying", "Pass 1: 20 mm right, swaying"]
-  expect lies_over(tab, ring, ".floss") and lies_over(tab, ".tip", ring)
+  expect lies_over(tab, ".ring", ".floss") and lies_over(tab, ".tip", ".ring")
   expect tab.texts(css(".hoop text")) == ["1", "2"]
-  ends = tab.bounding_boxes(css(".tip, {ring}"))
+  ends = tab.bounding_boxes(css(".tip, .ring"))
   for button in tab.bounding_boxes(css(".toggle")) {
     expect ends.all(end => gap(button, end) > 0.0)
   }
@@ -87,8 +87,6 @@ test "following one speck through several passes hides no ring, arrowhead or num
   if each(true, false) { tab.hover(line) } else { tab.focus(line) }
   expect tab.bounding_boxes(css(".tip")).last() == arrowhead
 }
-
-const ring = `circle[r="280"]`
 
 // The space between two round things, from their boxes.
 fn gap(one: BoundingBox, other: BoundingBox) -> F64 {
@@ -125,14 +123,15 @@ test "however threads crowd together, their ends and numbers show, and any can b
 }
 
 fn expect_uncovered(tab: BrowserTab) {
-  lines = ".shade, .floss, .tether, .forecast path"
-  expect lies_over(tab, ".tip, .toggle, {ring}", lines) and lies_over(tab, ".tip", ring)
+  lines = ".shade, .floss, .tether, .stalk, .forecast"
+  expect lies_over(tab, ".tip, .toggle, .ring", lines) and lies_over(tab, ".tip", ".ring")
 
-  // A ring that was filled in would hide part of its neighbor.
-  expect tab.count(css("{ring}[fill]")) == 0
+  // No ring's dark middle hides part of its neighbor.
+  expect lies_over(tab, ".ring", ".ground")
+  expect tab.count(css(".ring:not([fill=none])")) == 0
 
   picture = tab.bounding_box(css(".hoop"))
-  ends = tab.bounding_boxes(css(".tip, {ring}"))
+  ends = tab.bounding_boxes(css(".tip, .ring"))
   buttons = tab.bounding_boxes(css(".toggle"))
   for index, button in buttons {
     expect (ends + buttons[..index]).all(other => gap(button, other) > 0.0)
