@@ -19,7 +19,8 @@ claim never uses session.sew except [session.ask, session.play_for_rival]
 claim never uses session.try_call except [session.call, session.play_for_rival, session.leave]
 
 // Only a new game or a move writes to the browser's storage.
-claim never uses Storage.set except [session.start, session.save]
+claim never uses Storage.set except [session.replace_game, session.save]
+claim never uses session.replace_game except [session.start]
 
 // A new game doesn't replace an unfinished one unless the player agrees.
 claim before session.start(_) {

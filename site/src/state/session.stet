@@ -51,9 +51,17 @@ pub action new_game(seated: List<Player>) {
 }
 
 fn start(take seated: List<Player>) {
-  @saved.set(Record { seed: any_seed(), luck: any_seed(), players: seated })
+  // The deal and the rivals' luck each come from a draw of their own.
+  claim before replace_game(begun) {
+    Random.below.calls.map(draw => draw.result) == [some(begun.seed), some(begun.luck)]
+  }
+
+  replace_game(Record { seed: any_seed(), luck: any_seed(), players: seated })
   resume()
 }
+
+// This is a function so that a claim can ask what it was given.
+fn replace_game(begun: Record) { @saved.set(begun) }
 
 pub fn resume() {
   replayed = @saved.value.replay() else {
