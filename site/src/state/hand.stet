@@ -1,5 +1,6 @@
 // What the person at the screen is looking at and trying out. None of it is a move.
 import ../rules/combs { Pass }
+import ../rules/drafts { complete, first_uncrossed }
 import ./session
 
 // The place in the round's log of the clue that the pointer or the focus is on.
@@ -21,14 +22,11 @@ pub live chalked = if session.phase != :choosing {
 }
 
 // The draft, once it has a comb for every pass.
-pub live recipe: List<Pass>? = complete(@draft, session.current.round.puzzle.secret.size)
+pub live recipe: List<Pass>? = complete(@draft, @passes)
 
-fn complete(steps: Map<Int, Pass>, passes: Int) -> List<Pass>? {
-  var found = List<Pass>()
-  for step in 0..passes { found.push(try steps.get(step)) }
+pub live uncrossed: Int? = first_uncrossed(@draft, @passes)
 
-  found
-}
+live passes = session.current.round.puzzle.secret.size
 
 live is_shared = session.players.count(player => player.rival is none) > 1
 

@@ -1,6 +1,7 @@
 section { display: grid; gap: 0.35rem }
 header { display: flex; align-items: baseline; justify-content: space-between; column-gap: 0.6rem }
 h2 { white-space: nowrap }
+.hopeless { color: var(--madder) }
 
 .shelf { display: grid; grid-auto-flow: column; grid-auto-columns: minmax(0, 1fr); gap: 0.35rem }
 

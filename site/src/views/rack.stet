@@ -52,11 +52,16 @@ pub view Rack() {
   </section>
 }
 
+fn advice() -> Text {
+  step = hand.uncrossed else return "Each pass crosses the last, and none repeats."
+  "Passes {step + 1} and {step + 2} don’t cross, so this can’t win."
+}
+
 pub view Draft() {
-  <section aria-label="Your recipe">
+  <section class="draft" aria-label="Your recipe">
     <header>
       <h2>"Your recipe"</h2>
-      <p class="aside">"Each pass crosses the last, and none repeats."</p>
+      <p class="aside" class.hopeless={hand.uncrossed is not none} aria-live="polite">{advice()}</p>
     </header>
     <div class="shelf">
       for step in 0..session.current.round.puzzle.secret.size { <Slot step={step}/> }

@@ -93,3 +93,34 @@ test "each comb on the rack says which way it's drawn" {
     "Wide pull →", "Close pull →", "Wide zigzag ⇄", "Close zigzag ⇄",
   ]
 }
+
+const plain_hint = "Each pass crosses the last, and none repeats."
+
+fn beside_recipe(tab: BrowserTab) -> Text { tab.texts(css(".draft .aside")).join("") }
+
+test "neighbors that run the same way bring a warning, but can still be called" {
+  tab = open_game(["Ada"])
+  lay(tab, "Wide pull down", 1)
+  lay(tab, "Close pull down", 2)
+  expect beside_recipe(tab) == "Passes 1 and 2 don’t cross, so this can’t win."
+  tab.click("Call it!")
+  test_tabs.wait(6s)
+  expect tab.texts(css(".score")) == ["-3"]
+}
+
+test "the warning names the first such pair, and only of neighbors" {
+  tab = open_game(["Ada"], events: rounds_won(1))
+  lay(tab, "Wide pull up", 1)
+  lay(tab, "Close pull up", 3)
+  expect beside_recipe(tab) == plain_hint
+  lay(tab, "Wide zigzag up", 2)
+  expect beside_recipe(tab) == "Passes 1 and 2 don’t cross, so this can’t win."
+  lay(tab, "Wide pull left", 1)
+  expect beside_recipe(tab) == "Passes 2 and 3 don’t cross, so this can’t win."
+
+  // The recipe needn't be whole.
+  tab.click("Pass 1: Wide pull left")
+  expect beside_recipe(tab) == "Passes 2 and 3 don’t cross, so this can’t win."
+  tab.click("Pass 2: Wide zigzag up")
+  expect beside_recipe(tab) == plain_hint
+}
