@@ -3,6 +3,7 @@ import widgets/dialog
 import widgets/toasts
 import ./rules/record { Record }
 import ./rules/round { Round }
+import ./state/hand
 import ./state/session
 import ./views/help { Help }
 import ./views/hoop { Hoop }
@@ -18,9 +19,13 @@ claim never uses session.sew except [session.ask, session.play_for_rival]
 // `leave` is listed because it stops a call that's under way.
 claim never uses session.try_call except [session.call, session.play_for_rival, session.leave]
 
-// Only a new game or a move writes to the browser's storage.
-claim never uses Storage.set except [session.replace_game, session.save]
+// Only a new game, a move or a changed recipe writes to the browser's storage.
+claim never uses Storage.set except [session.replace_game, session.save, hand.keep]
 claim never uses session.replace_game except [session.start]
+claim never uses hand.keep except [hand.use_slot]
+
+// A tab that has fallen behind saves no recipe.
+claim before hand.keep(_, _, _) { session.is_up_to_date returned true }
 
 // A new game doesn't replace an unfinished one unless the player agrees.
 claim before session.start(_) {

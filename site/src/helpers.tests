@@ -24,6 +24,11 @@ pub fn resume_game(saved: Record) -> BrowserTab {
   tab
 }
 
+pub fn come_back(tab: BrowserTab) {
+  tab.reload()
+  tab.click("Resume your game")
+}
+
 pub fn sew_from_middle(tab: BrowserTab, pass: Int) {
   tab.press_in(css(".hoop"), "enter")
   tab.click("Sew pass {pass}")

@@ -11,6 +11,10 @@ pub fn whose_turn(player: Player) -> Text {
   if player.name == "You" { "Your turn" } else { "{player.name}’s turn" }
 }
 
+pub fn whose_recipe(player: Player) -> Text {
+  if player.name == "You" { "Your recipe" } else { "{player.name}’s recipe" }
+}
+
 // A speck's way through one pass, such as "32 mm down".
 pub fn journey(path: [Point]) -> Text {
   (start, end) = (path[0], path[path.size - 1])

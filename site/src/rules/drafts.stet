@@ -1,9 +1,54 @@
 // Recipes that have been laid, but not called.
+import json { Json }
 import ./combs { Pass }
 import ./levels { could_be_secret }
+import ./record { Player }
 
 // The comb in each slot that has one, by step.
 pub type Laid = Map<Int, Pass>
+
+// One round of one game.
+pub data RoundId is Json { seed: Int, luck: Int, players: List<Player>, level: Int }
+
+// Each person's recipe, by seat, for the round in which a comb was last laid.
+pub type Drafts { round: RoundId? = none, by_seat: Map<Int, Laid> = Map() }
+pub Drafts is Json
+
+pub fn Drafts.new() -> Drafts { Drafts {} }
+
+pub fn Drafts.get(self, round: RoundId, seat: Int) -> Laid {
+  if @round == round { @by_seat.get(seat) else Map() } else { Map() }
+}
+
+pub fn Drafts.put(edit self, round: RoundId, seat: Int, laid: Laid) {
+  claim @get(round, seat) == laid
+  claim every other: Int {
+    other == seat or @get(round, other) == (old self).get(round, other)
+  }
+
+  claim every another: RoundId {
+    another == round or every anyone: Int { @get(another, anyone).is_empty() }
+  }
+
+  if @round != round { self = Drafts { round } }
+  @by_seat[seat] = laid
+}
+
+// Whose the slots are. It's none only at a table of rivals, which the lobby can't seat.
+pub fn next_person(players: [Player], turn: Size) -> Int? {
+  claim (result is none) == every player in players { player.rival is not none }
+  claim if result is some(seat) {
+    players[seat].rival is none and every other in 0..players.size {
+      players[other].rival is not none or (seat < turn, seat) <= (other < turn, other)
+    }
+  }
+
+  for seat in turn..players.size {
+    if players[seat].rival is none { return seat }
+  }
+
+  players.find_where(player => player.rival is none)
+}
 
 // Returns none until there's a comb for every pass.
 pub fn complete(laid: Laid, passes: Int) -> List<Pass>? {
@@ -25,7 +70,9 @@ pub fn first_uncrossed(laid: Laid, passes: Size) -> Int? {
   claim every step in 0..(result else (passes - 1)) { not runs_with_next(laid, step) }
 
   for step in 0..passes - 1 {
-    if laid.get(step) is some(pass) and laid.get(step + 1) is some(next) and not next.crosses(pass) {
+    if laid.get(step) is some(pass)
+        and laid.get(step + 1) is some(next)
+        and not next.crosses(pass) {
       return step
     }
   }

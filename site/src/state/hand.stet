@@ -1,6 +1,8 @@
 // What the person at the screen is looking at and trying out. None of it is a move.
+import storage
 import ../rules/combs { Pass }
-import ../rules/drafts { complete, first_uncrossed }
+import ../rules/drafts { Drafts, Laid, RoundId, complete, first_uncrossed, next_person }
+import ../rules/round { Round }
 import ./session
 
 // The place in the round's log of the clue that the pointer or the focus is on.
@@ -9,6 +11,9 @@ pub var spotlight: Int? = none
 // The comb that's been picked up from the rack, and the one that's under the pointer.
 pub var held: Pass? = none
 var hovered: Pass? = none
+
+// These are saved apart from the game, so that laying a comb can't write over a move.
+live kept = storage.slot("drafts", Drafts())
 
 // The recipe that's being put together, by step.
 pub var draft = Map<Int, Pass>()
@@ -28,18 +33,20 @@ pub live uncrossed: Int? = first_uncrossed(@draft, @passes)
 
 live passes = session.current.round.puzzle.secret.size
 
-live is_shared = session.players.count(player => player.rival is none) > 1
+pub live is_shared = session.players.count(player => player.rival is none) > 1
 
-live moves_by_people =
-  session.current.round.log.count(entry => session.player(entry.seat).rival is none)
+// The seat whose recipe is in the slots.
+pub live owner = next_person(session.players, session.current.round.turn) else 0
 
-live handovers = if @is_shared { @moves_by_people } else { 0 }
+// This runs before the page is drawn, so a recipe is never drawn under the next person's name.
+task set_out {
+  run while session.phase != :lobby
+  restart on session.round_id, @owner
 
-// A lone player keeps a draft for the whole round. Friends don't inherit each other's.
-task tidy_up {
-  restart on session.seed, session.current.level, @handovers
-
-  @draft = Map()
+  // Another version of the page may have saved a comb that can't be called here.
+  var laid = @kept.value.get(session.round_id, @owner)
+  laid.retain((step, pass) => 0 <= step < @passes and session.current.round.puzzle.rack.has(pass))
+  @draft = laid
   @held = none
 }
 
@@ -62,11 +69,18 @@ pub fn pick_up(pass: Pass) {
 
 // Lays the held comb in this step, or with empty hands, takes back the one that's there.
 pub fn use_slot(step: Int) {
-  pass = @held.take() else {
+  // It's no move, and doesn't touch the saved game.
+  claim never uses Round.play
+  claim never uses Storage.set except [keep]
+
+  if @held.take() is some(pass) {
+    @draft.retain((_, other) => other != pass)
+    @draft[step] = pass
+  } else {
     @held = @draft.swap_remove(step)
-    return
   }
 
-  @draft.retain((_, other) => other != pass)
-  @draft[step] = pass
+  if session.is_up_to_date() { keep(session.round_id, @owner, @draft) }
 }
+
+fn keep(round: RoundId, seat: Int, laid: Laid) { @kept.change(it => it.put(round, seat, laid)) }

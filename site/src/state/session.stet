@@ -4,6 +4,7 @@ import widgets/dialog
 import widgets/toasts
 import ../rules/clues { Tangle }
 import ../rules/combs { Pass }
+import ../rules/drafts { RoundId }
 import ../rules/game { Game }
 import ../rules/point { Point }
 import ../rules/record { Event, Player, Record }
@@ -23,7 +24,13 @@ var history = Record {}
 // Where the player whose turn it is has pushed the needle in.
 pub var needle: Point? = none
 
-pub live seed = @history.seed
+pub live round_id = RoundId {
+  seed: @history.seed,
+  luck: @history.luck,
+  players: @players,
+  level: Int(@current.level),
+}
+
 pub live players = @history.players
 pub live mover = player(@current.round.turn)
 pub live is_persons_turn = @phase == :choosing and @mover.rival is none
@@ -99,6 +106,13 @@ fn show_lobby() {
 }
 
 pub fn show_help(is_open: Bool) { @is_help_open = is_open }
+
+// False if another tab has played since, or begun a new game.
+pub fn is_up_to_date() -> Bool {
+  // A tab that was frozen may not have heard.
+  @saved.read_again()
+  @history.can_replace(@saved.value)
+}
 
 // If another tab has played since, this goes back to the lobby instead, and returns false.
 fn save(take event: Event) -> Bool {

@@ -4,6 +4,7 @@ import ../picture/tracks { stripe, teeth, track }
 import ../rules/combs { Heading, Motion, Pass }
 import ../state/hand
 import ../state/session
+import ../words
 
 table arrow(motion: Motion, heading: Heading) -> Str {
   :zigzag | :down or :up => "⇅"
@@ -58,9 +59,15 @@ fn advice() -> Text {
 }
 
 pub view Draft() {
-  <section class="draft" aria-label="Your recipe">
+  live title = if hand.is_shared {
+    words.whose_recipe(session.player(hand.owner))
+  } else {
+    "Your recipe"
+  }
+
+  <section class="draft" aria-label={@title}>
     <header>
-      <h2>"Your recipe"</h2>
+      <h2>{@title}</h2>
       <p class="aside" class.hopeless={hand.uncrossed is not none} aria-live="polite">{advice()}</p>
     </header>
     <div class="shelf">

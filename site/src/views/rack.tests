@@ -1,5 +1,5 @@
 import test_tabs { BrowserTab, css }
-import ../helpers { drawn, ends, lay, open_game, rounds_won, sew_from_middle }
+import ../helpers { come_back, drawn, ends, lay, open_game, rounds_won, sew_from_middle }
 import ../rules/point { Point }
 
 with test_tabs
@@ -102,6 +102,9 @@ test "neighbors that run the same way bring a warning, but can still be called" 
   tab = open_game(["Ada"])
   lay(tab, "Wide pull down", 1)
   lay(tab, "Close pull down", 2)
+  expect beside_recipe(tab) == "Passes 1 and 2 don’t cross, so this can’t win."
+  come_back(tab)
+  expect slots(tab) == ["Pass 1: Wide pull down", "Pass 2: Close pull down"]
   expect beside_recipe(tab) == "Passes 1 and 2 don’t cross, so this can’t win."
   tab.click("Call it!")
   test_tabs.wait(6s)
