@@ -15,6 +15,10 @@ pub fn whose_recipe(player: Player) -> Text {
   if player.name == "You" { "Your recipe" } else { "{player.name}’s recipe" }
 }
 
+pub fn show_recipe(player: Player) -> Text {
+  if player.name == "You" { "Show your recipe" } else { "Show {whose_recipe(player)}" }
+}
+
 // A speck's way through one pass, such as "32 mm down".
 pub fn journey(path: [Point]) -> Text {
   (start, end) = (path[0], path[path.size - 1])

@@ -3,6 +3,7 @@ import storage
 import ../rules/combs { Pass }
 import ../rules/drafts { Drafts, Laid, RoundId, complete, first_uncrossed, next_person }
 import ../rules/round { Round }
+import ../rules/slots { Slots }
 import ./session
 
 // The place in the round's log of the clue that the pointer or the focus is on.
@@ -15,8 +16,10 @@ var hovered: Pass? = none
 // These are saved apart from the game, so that laying a comb can't write over a move.
 live kept = storage.slot("drafts", Drafts())
 
-// The recipe that's being put together, by step.
-pub var draft = Map<Int, Pass>()
+var on_table = Slots(Map(), false)
+
+// The recipe that's being put together, unless it lies face down.
+pub live draft: Laid? = @on_table.seen()
 
 pub live chalked = if session.phase != :choosing {
   none
@@ -27,9 +30,9 @@ pub live chalked = if session.phase != :choosing {
 }
 
 // The draft, once it has a comb for every pass.
-pub live recipe: List<Pass>? = complete(@draft, @passes)
+pub live recipe: List<Pass>? = if @draft is some(laid) { complete(laid, @passes) } else { none }
 
-pub live uncrossed: Int? = first_uncrossed(@draft, @passes)
+pub live uncrossed: Int? = if @draft is some(laid) { first_uncrossed(laid, @passes) } else { none }
 
 live passes = session.current.round.puzzle.secret.size
 
@@ -46,7 +49,7 @@ task set_out {
   // Another version of the page may have saved a comb that can't be called here.
   var laid = @kept.value.get(session.round_id, @owner)
   laid.retain((step, pass) => 0 <= step < @passes and session.current.round.puzzle.rack.has(pass))
-  @draft = laid
+  @on_table = Slots(laid, @is_shared)
   @held = none
 }
 
@@ -67,20 +70,20 @@ pub fn pick_up(pass: Pass) {
   @held = if @held == pass { none } else { some(pass) }
 }
 
-// Lays the held comb in this step, or with empty hands, takes back the one that's there.
+// Neither this nor `use_slot` is a move, or touches the saved game.
+pub fn show_recipe() {
+  claim never uses Round.play
+  claim never uses Storage.set
+
+  @on_table.show()
+}
+
 pub fn use_slot(step: Int) {
-  // It's no move, and doesn't touch the saved game.
   claim never uses Round.play
   claim never uses Storage.set except [keep]
 
-  if @held.take() is some(pass) {
-    @draft.retain((_, other) => other != pass)
-    @draft[step] = pass
-  } else {
-    @held = @draft.swap_remove(step)
-  }
-
-  if session.is_up_to_date() { keep(session.round_id, @owner, @draft) }
+  @on_table.use(step, edit @held)
+  if @draft is some(laid) and session.is_up_to_date() { keep(session.round_id, @owner, laid) }
 }
 
 fn keep(round: RoundId, seat: Int, laid: Laid) { @kept.change(it => it.put(round, seat, laid)) }

@@ -5,7 +5,7 @@ h2 { white-space: nowrap }
 
 .shelf { display: grid; grid-auto-flow: column; grid-auto-columns: minmax(0, 1fr); gap: 0.35rem }
 
-.comb, .slot {
+.comb, .slot, .face-down {
   position: relative;
   display: flex;
   flex-direction: column;
@@ -31,6 +31,15 @@ h2 { white-space: nowrap }
   box-shadow: 0 1px 2px #3c250f26;
 }
 
+/* The back of the cloth, which looks the same whatever is on the front. */
+.face-down {
+  color: var(--paper);
+  font-size: 1rem;
+  background: repeating-linear-gradient(45deg, #ffffff12 0 2px, transparent 2px 7px), var(--indigo);
+}
+
+.face-down:hover { background-color: #2a3150 }
+
 button.comb:hover, .inviting { border-color: var(--ink) }
 .inviting:hover { background: var(--chalk) }
 .comb[aria-pressed="true"] { background: var(--chalk); box-shadow: 0 0 0 2px var(--ink) }
@@ -50,4 +59,5 @@ svg { flex: none; width: var(--swatch, 2.8rem); aspect-ratio: 1 }
 @media (max-width: 480px) {
   svg { width: 2.2rem }
   .comb, .slot { min-height: 3.9rem; font-size: 0.72rem }
+  .face-down { min-height: 3.9rem }
 }

@@ -59,19 +59,29 @@ fn advice() -> Text {
 }
 
 pub view Draft() {
-  live title = if hand.is_shared {
-    words.whose_recipe(session.player(hand.owner))
-  } else {
-    "Your recipe"
-  }
+  live owner = session.player(hand.owner)
+  live title = if hand.is_shared { words.whose_recipe(@owner) } else { "Your recipe" }
+  live passes = session.current.round.puzzle.secret.size
 
-  <section class="draft" aria-label={@title}>
+  <section class="draft" aria-label={@title} tabindex="-1">
     <header>
       <h2>{@title}</h2>
       <p class="aside" class.hopeless={hand.uncrossed is not none} aria-live="polite">{advice()}</p>
     </header>
     <div class="shelf">
-      for step in 0..session.current.round.puzzle.secret.size { <Slot step={step}/> }
+      if hand.draft is some(laid) {
+        for step in 0..@passes {
+          <Slot key={hand.owner} step={step} laid={laid.get(step)}/>
+        }
+      } else {
+        <button
+          class="plain face-down"
+          style.grid-column-end="span {@passes}"
+          on.click={hand.show_recipe()}
+        >
+          {words.show_recipe(@owner)}
+        </button>
+      }
       <button
         class="primary call"
         disabled={hand.recipe is none or not session.is_persons_turn}
@@ -83,19 +93,18 @@ pub view Draft() {
   </section>
 }
 
-view Slot(step: Int) {
-  live laid: Pass? = hand.draft.get(step)
-  live contents = @laid.map(pass => pass.label()) else "empty"
+view Slot(step: Int, laid: Pass?) {
+  live contents = laid.map(pass => pass.label()) else "empty"
 
   <button
     class="plain slot"
-    class.comb={@laid is not none}
+    class.comb={laid is not none}
     class.inviting={hand.held is not none}
     aria-label="Pass {step + 1}: {@contents}"
     on.click={hand.use_slot(step)}
   >
     <span class="ordinal">"{step + 1}"</span>
-    if @laid is some(pass) {
+    if laid is some(pass) {
       <Swatch pass={pass}/>
     } else if hand.held is not none {
       "Lay it here"
