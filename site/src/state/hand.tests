@@ -1,3 +1,4 @@
+import random
 import test_tabs { BrowserTab, css, open_tab, wait }
 import ../helpers { call, come_back, headline, lay, open_game, sew_from_middle }
 
@@ -203,4 +204,62 @@ test "a saved comb that isn't on the rack is left out" {
   tab.store(:local, "drafts", tab.stored(:local, "drafts")?.replace("close", "fine"))
   come_back(tab)
   expect slots(tab) == "Your recipe: empty, Wide pull right"
+}
+
+const no_combs: List<Text> = ["empty", "empty"]
+
+// What a tab should have in its slots, by the rules in README.md.
+data Expected { threads: Int = 0, combs: List<Text> = no_combs, is_face_up: Bool = true }
+
+test "however three friends lay, sew and come back in two tabs, each sees only their own recipe" {
+  set_time_limit(3m)
+  var rng = random.new(each(0..4))
+  friends: List<Text> = ["Ada", "Bo", "Cy"]
+  combs: List<Text> = ["Wide pull down", "Close pull down", "Wide pull right"]
+  tabs = [open_game(friends), second_tab()]
+  var expected = [Expected {}, Expected {}], recipes = List.filled(3, no_combs), threads = 0
+  var which = 0
+  for _ in 0..50 {
+    if rng.below(5) == 0 { which = 1 - which }
+    tab = tabs[which]
+    edit shown = expected[which]
+    (act, game) = (rng.below(8), tab.stored(:local, "game"))
+    if act < 3 {
+      // The tabs sew different passes, so one that's behind is always sent to the menu.
+      if act == 0 { tab.reload() } else { sew_from_middle(tab, which + 1) }
+      if act > 0 and shown.threads == threads {
+        threads += 1
+      } else {
+        tab.click("Resume your game")
+      }
+
+      theirs = recipes[threads % 3]
+      shown = Expected { threads, combs: theirs, is_face_up: theirs == no_combs }
+    } else if shown.is_face_up {
+      change_slot(tab, edit shown.combs, rng.below(2), combs[rng.below(3)])
+      if shown.threads == threads { recipes[threads % 3] = shown.combs }
+    } else {
+      tab.click("Show {friends[shown.threads % 3]}’s recipe")
+      shown.is_face_up = true
+    }
+
+    name = friends[shown.threads % 3]
+    expect slots(tab)
+      == "{name}’s recipe: {if shown.is_face_up { shown.combs.join(", ") } else { "" }}"
+    expect headline(tab) == "{name}’s turn" and tab.count(css(".thread")) == shown.threads
+    expect act < 3 or tab.stored(:local, "game") == game
+  }
+}
+
+// Lays the comb in this step, or takes it back if it's there already.
+fn change_slot(tab: BrowserTab, edit combs: List<Text>, step: Int, comb: Str) {
+  is_there = combs[step] == comb
+  if combs.find(comb) is some(from) { combs[from] = "empty" }
+  if is_there {
+    tab.click("Pass {step + 1}: {comb}")
+    tab.click(comb)
+  } else {
+    lay(tab, comb, step + 1)
+    combs[step] = comb
+  }
 }
