@@ -184,6 +184,20 @@ test "a comb that's laid in one tab neither blocks another's move, nor is lost b
   expect turned_up(other, "Ada") == "Ada’s recipe: Wide pull down, empty"
 }
 
+test "a tab that never heard of a comb finds it on resuming" {
+  tab = open_game(["Ada"])
+  lay(tab, "Close pull down", 1)
+  tab.store(
+    :local,
+    "drafts",
+    tab.stored(:local, "drafts")?.replace("close", "wide"),
+    is_heard: false,
+  )
+  tab.click("Menu")
+  tab.click("Resume your game")
+  expect slots(tab) == "Your recipe: Wide pull down, empty"
+}
+
 test "recipes outlast turns and the menu in a browser that has stopped saving" {
   tab = open_game(["Ada", "Bo"])
   tab.set_storage_full(true)

@@ -193,6 +193,21 @@ test "a call in an old tab neither replaces a newer game nor shows how it would 
   expect older.is_visible("Resume your game") and older.stored(:local, "game") == newer
 }
 
+test "a tab that never heard of another's moves neither loses them nor resumes without them" {
+  tab = open_game(["Ada"])
+  played = json.encode(Record { ..stored_game(tab), events: rounds_won(1) })
+  tab.store(:local, "game", played, is_heard: false)
+  if each(true, false) { sew_from_middle(tab, 1) } else { tab.click("Menu") }
+  if each(true, false) {
+    tab.click("Start a new game")
+    expect tab.stored(:local, "game") == played
+    tab.click("Keep it")
+  }
+
+  tab.click("Resume your game")
+  expect tab.stored(:local, "game") == played and tab.is_visible("Kingfisher")
+}
+
 test "if the browser's storage is cleared, the next move saves the whole game again" {
   tab = open_game(["Ada"], events: rounds_won(1))
   tab.store(:local, "game", none)
