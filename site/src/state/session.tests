@@ -279,6 +279,7 @@ test "the page agrees with a score sheet, even if the players leave and come bac
   for act in [Act.sew, :miss, :win, :miss, :miss, :sew, :sew, :win, :sew] {
     var labels = puzzle_of(Level.all[round_index]).secret.map(pass => pass.label())
     if act == :miss { labels.swap(0, 1) }
+    if tab.count(css(".face-down")) > 0 { tab.click("Show {friends[turn]}’s recipe") }
     if act == :sew { sew_from_middle(tab, 1) } else { helpers.call(tab, labels) }
     if pause != :stay {
       if pause == :menu { tab.click("Menu") } else { tab.reload() }
