@@ -46,8 +46,10 @@ task set_out {
   run while session.phase != :lobby
   restart on session.round_id, @owner
 
-  // Another version of the page may have saved a comb that can't be called here.
+  @kept.read_again()
   var laid = @kept.value.get(session.round_id, @owner)
+
+  // Another version of the page may have saved a comb that can't be called here.
   laid.retain((step, pass) => 0 <= step < @passes and session.current.round.puzzle.rack.has(pass))
   @on_table = Slots(laid, @is_shared)
   @held = none

@@ -1,4 +1,5 @@
 // The game that's being played, and what the table is doing just now.
+import json
 import storage
 import widgets/dialog
 import widgets/toasts
@@ -14,7 +15,9 @@ import ./rewind
 
 pub type Phase = lobby | choosing | calling | tangled(seat: Int, tangle: Tangle) | won
 
-live saved = storage.slot("game", Record {})
+const save_key = "game"
+
+live saved = storage.slot(save_key, Record {})
 
 pub var phase = Phase.lobby
 pub var current = Game(0, 1)
@@ -38,12 +41,20 @@ pub live can_resume = not @saved.value.players.is_empty()
 
 fn any_seed() -> Int { Random.below(1_000_000_000) }
 
+// A tab that was frozen may not have heard what the others have saved, so this asks the browser.
+// If the browser won't save, the game is only in this tab.
+fn latest_save() -> Record {
+  if @saved.has_failed { return @saved.value }
+  text = Storage.get(:local, save_key) else return Record {}
+  json.try_decode<Record>(text) else Record {}
+}
+
 pub fn player(seat: Int) -> Player { @players.get(seat) else Player { name: "Nobody" } }
 
 pub action new_game(seated: List<Player>) {
   skip if running
 
-  if @saved.value.is_unfinished() {
+  if latest_save().is_unfinished() {
     is_agreed = await dialog.confirm(
       "Replace your unfinished game?",
       detail: "This browser keeps only one game.",
@@ -71,12 +82,13 @@ fn start(take seated: List<Player>) {
 fn replace_game(begun: Record) { @saved.set(begun) }
 
 pub fn resume() {
-  replayed = @saved.value.replay() else {
+  latest = latest_save()
+  replayed = latest.replay() else {
     warn("That game can’t be resumed, since its moves don’t fit these rules.")
     return
   }
 
-  @history = @saved.value
+  @history = latest
   @current = replayed
   settle()
 }
@@ -108,16 +120,12 @@ fn show_lobby() {
 pub fn show_help(is_open: Bool) { @is_help_open = is_open }
 
 // False if another tab has played since, or begun a new game.
-pub fn is_up_to_date() -> Bool {
-  // A tab that was frozen may not have heard.
-  @saved.read_again()
-  @history.can_replace(@saved.value)
-}
+pub fn is_up_to_date() -> Bool { @history.can_replace(latest_save()) }
 
 // If another tab has played since, this goes back to the lobby instead, and returns false.
 fn save(take event: Event) -> Bool {
   @history.events.push(event)
-  if not @history.can_replace(@saved.value) {
+  if not is_up_to_date() {
     show_lobby()
     warn("Another tab has played since, so that move wasn’t made.")
     return false
