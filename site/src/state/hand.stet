@@ -84,8 +84,11 @@ pub fn use_slot(step: Int) {
   claim never uses Round.play
   claim never uses Storage.set except [keep]
 
+  earlier = @draft
   @on_table.use(step, edit @held)
-  if @draft is some(laid) and session.is_up_to_date() { keep(session.round_id, @owner, laid) }
+  if @draft is some(laid) and laid != earlier and session.is_up_to_date() {
+    keep(session.round_id, @owner, laid)
+  }
 }
 
 fn keep(round: RoundId, seat: Int, laid: Laid) { @kept.change(it => it.put(round, seat, laid)) }

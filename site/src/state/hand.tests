@@ -184,6 +184,14 @@ test "a comb that's laid in one tab neither blocks another's move, nor is lost b
   expect turned_up(other, "Ada") == "Ada’s recipe: Wide pull down, empty"
 }
 
+test "pressing an empty slot with empty hands doesn't save over another tab's recipe" {
+  (one, other) = (open_game(["Ada"]), second_tab())
+  lay(one, "Wide pull down", 1)
+  other.click("Pass 2: empty")
+  come_back(other)
+  expect slots(other) == "Your recipe: Wide pull down, empty"
+}
+
 test "a tab that never heard of a comb finds it on resuming" {
   tab = open_game(["Ada"])
   lay(tab, "Close pull down", 1)
