@@ -49,6 +49,16 @@ pub view ChalkRings(pass: Pass, threads: List<Thread>) {
   </g>
 }
 
+// The middle of each ring. This goes over the arrowheads, or one that just overshot would hide it.
+pub view ChalkDots(pass: Pass, threads: List<Thread>) {
+  <g fill="#ff3d2e">
+    for index, start in starts(pass, threads) key index {
+      end = pass.forward(start)
+      <circle class="middle" cx={end.x} cy={end.y} r="66"/>
+    }
+  </g>
+}
+
 fn starts(pass: Pass, threads: [Thread]) -> List<Point> {
   threads.filter(thread => thread.could_follow(pass.heading)).map(thread => thread.start())
 }

@@ -19,7 +19,8 @@ pub view Help() {
       <dt>"Think"</dt>
       <dd>
         "Pick up a comb at any time. Its tracks are chalked in white, and a yellow ring shows "
-        "where it would have taken each thread’s speck. Ink goes furthest under a tooth."
+        "where it would have taken each thread’s speck. It fits if the arrow’s point is on the "
+        "red dot. Ink goes furthest under a tooth."
       </dd>
       <dt>"Call"</dt>
       <dd>

@@ -6,7 +6,7 @@ import ../rules/round { Round }
 import ../state/hand
 import ../state/rewind
 import ../state/session
-import ./chalk { ChalkRings, Forecasts, Tracks }
+import ./chalk { ChalkDots, ChalkRings, Forecasts, Tracks }
 import ./cloth { Cloth }
 import ./frame { Layer, extent }
 import ./snarl { Snarl }
@@ -110,6 +110,7 @@ view Needlework() {
     for sewn in @threads { <Arrowhead sewn={sewn} is_faint={is_faint(sewn)}/> }
     if @picked is some(sewn) { <InFront><Arrowhead sewn={sewn}/></InFront> }
   </g>
+  if hand.chalked is some(pass) { <ChalkDots pass={pass} threads={@clues}/> }
   if session.needle is some(spot) {
     <Needle key="{spot.x},{spot.y}" spot={spot} seat={session.current.round.turn}/>
   }

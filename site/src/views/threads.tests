@@ -88,6 +88,22 @@ test "following one speck through several passes hides no ring, arrowhead or num
   expect tab.bounding_boxes(css(".tip")).last() == arrowhead
 }
 
+test "a dot marks the middle of each ring, and the arrowhead of a near miss doesn't hide it" {
+  tab = open_game(["Ada"], events: rounds_won(4))
+  sew_from_middle(tab, 1)
+  end = drawn(tab, ".floss")[10]
+  tab.click("Fine wave right")
+  expect center(tab, ".middle") == end
+  tab.click("Wide wave right")
+  expect center(tab, ".middle") == center(tab, ".ring")
+  expect center(tab, ".middle").distance(end).is_near(160.0, 10.0)
+  expect lies_over(tab, ".middle", ".tip, .ground")
+
+  sew_from_middle(tab, 2)
+  sew_from_middle(tab, 3)
+  expect tab.count(css(".middle")) == 2 and tab.count(css(".ring")) == 2
+}
+
 // The space between two round things, from their boxes.
 fn gap(one: BoundingBox, other: BoundingBox) -> F64 {
   dx = one.x - other.x + (one.width - other.width) / 2.0
