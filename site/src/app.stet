@@ -1,14 +1,15 @@
-// The page: the hoop on one side, and either the lobby or the game's controls on the other.
+// The page: the hoop on one side, and the lobby or the controls on the other.
 import widgets/dialog
 import widgets/toasts
 import ./rules/record { Record }
 import ./rules/round { Round }
 import ./state/hand
 import ./state/session
+import ./views/combing { TrayHoop }
 import ./views/help { Help }
 import ./views/hoop { Hoop }
 import ./views/lobby { Lobby }
-import ./views/panel { Panel }
+import ./views/panel { Panel, PracticePanel }
 import ./views/sampler { Sampler }
 
 // Apart from replaying a saved game, no move goes around the claims in state/session.
@@ -44,6 +45,9 @@ view Page() {
     if session.phase == :lobby {
       <div class="stand"><Sampler/></div>
       <Lobby/>
+    } else if session.phase == :practicing {
+      <div class="stand"><TrayHoop/></div>
+      <PracticePanel/>
     } else {
       <div class="stand"><Hoop/></div>
       <Panel/>

@@ -1,5 +1,6 @@
 import json
 import test_tabs { BrowserTab, css, open_tab }
+import ./rules/combs { Pass, uncomb }
 import ./rules/drops { Drop }
 import ./rules/game { Game }
 import ./rules/levels { Level }
@@ -64,9 +65,25 @@ pub fn lay(tab: BrowserTab, comb: Str, pass: Int) {
   tab.click(css(".slot:nth-child({pass})"))
 }
 
-pub fn call(tab: BrowserTab, recipe: [Text]) {
+pub fn lay_all(tab: BrowserTab, recipe: [Text]) {
   for step, comb in recipe { lay(tab, comb, step + 1) }
+}
+
+pub fn call(tab: BrowserTab, recipe: [Text]) {
+  lay_all(tab, recipe)
   tab.click("Call it!")
+}
+
+pub fn passes_of(recipe: [Text]) -> List<Pass> {
+  every_comb = Level.all.flat_map(level => level.rack())
+  recipe.map(label => every_comb.first_where(pass => pass.label() == label) else panic("no such comb"))
+}
+
+// Whether the ink is at rest, and its first drop is the first of these, combed by just this recipe.
+pub fn shows_ink(tab: BrowserTab, round_drops: [Drop], recipe: [Text]) -> Bool {
+  (drop, passes) = (round_drops[0], passes_of(recipe))
+  drawn(tab, ".satin .band:first-child")
+    .all(place => uncomb(passes, place).distance(drop.center).is_near(F64(drop.radius), 1.0))
 }
 
 // The events of a game whose first rounds were each won on the first turn.

@@ -50,6 +50,20 @@ pub fn next_person(players: [Player], turn: Size) -> Int? {
   players.find_where(player => player.rival is none)
 }
 
+// The combs in the slots, in order, up to the first empty one.
+pub fn in_line(laid: Laid, passes: Size) -> List<Pass> {
+  claim result.size <= passes and every step in 0..result.size { laid.get(step) == result[step] }
+  claim result.size == passes or not laid.has(result.size)
+
+  var found = List<Pass>()
+  for step in 0..passes {
+    pass = laid.get(step) else return found
+    found.push(pass)
+  }
+
+  found
+}
+
 // Returns none until there's a comb for every pass.
 pub fn complete(laid: Laid, passes: Int) -> List<Pass>? {
   var found = List<Pass>()

@@ -1,5 +1,6 @@
 // A whole game, which is one round of each level.
 import random
+import ./drops { Drop, scatter }
 import ./levels { Level, could_be_secret }
 import ./round { Move, Round }
 
@@ -30,6 +31,12 @@ pub fn Game.new(seed: Int, seats: Int) -> Game {
 fn deal(seed: Int, level: Level, seats: Int) -> Round {
   var rng = random.stream(seed, Int(level))
   Round(level.deal(edit rng), seats, Int(level) % seats)
+}
+
+// These come from a stream that no level deals from, so practice can't be matched against a puzzle.
+pub fn practice_drops() -> List<Drop> {
+  var rng = random.stream(0, Level.all.size)
+  scatter(edit rng)
 }
 
 // What an allowed move is worth to whoever makes it. The numbers are README.md's, and are written

@@ -21,7 +21,7 @@ var on_table = Slots(Map(), false)
 // The recipe that's being put together, unless it lies face down.
 pub live draft: Laid? = @on_table.seen()
 
-pub live chalked = if session.phase != :choosing {
+pub live chalked = if session.phase != :choosing and not session.is_in_tray {
   none
 } else if @hovered is not none {
   @hovered
@@ -43,7 +43,7 @@ pub live owner = next_person(session.players, session.current.round.turn) else 0
 
 // This runs before the page is drawn, so a recipe is never drawn under the next person's name.
 task set_out {
-  run while session.phase != :lobby
+  run while session.is_in_play
   restart on session.round_id, @owner
 
   @kept.read_again()
@@ -71,6 +71,11 @@ pub fn pick_up(pass: Pass) {
   @hovered = none
   @held = if @held == pass { none } else { some(pass) }
 }
+
+pub fn put_down() { @held = none }
+
+// This is for slots other than a recipe's.
+pub fn use_on(edit others: Slots, step: Int) { others.use(step, edit @held) }
 
 // Neither this nor `use_slot` is a move, or touches the saved game.
 pub fn show_recipe() {

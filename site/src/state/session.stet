@@ -13,7 +13,7 @@ import ../rules/rivals { Rival }
 import ../rules/round { Round }
 import ./rewind
 
-pub type Phase = lobby | choosing | calling | tangled(seat: Int, tangle: Tangle) | won
+pub type Phase = lobby | practicing | choosing | calling | tangled(seat: Int, tangle: Tangle) | won
 
 const save_key = "game"
 
@@ -37,6 +37,11 @@ pub live round_id = RoundId {
 pub live players = @history.players
 pub live mover = player(@current.round.turn)
 pub live is_persons_turn = @phase == :choosing and @mover.rival is none
+pub live is_in_tray = @phase == :practicing
+
+// Whether a game's pattern is in the hoop.
+pub live is_in_play = @phase is :choosing | :calling | :tangled(_, _) | :won
+
 pub live can_resume = not @saved.value.players.is_empty()
 
 fn any_seed() -> Int { Random.below(1_000_000_000) }
@@ -116,6 +121,8 @@ fn show_lobby() {
   rewind.clear()
   @phase = :lobby
 }
+
+pub fn practice() { @phase = :practicing }
 
 pub fn show_help(is_open: Bool) { @is_help_open = is_open }
 

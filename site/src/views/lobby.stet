@@ -38,6 +38,7 @@ pub view Lobby() {
       if session.can_resume {
         <button type="button" on.click={session.resume()}>"Resume your game"</button>
       }
+      <button type="button" on.click={session.practice()}>"Practice combing"</button>
       <button type="button" class="ghost" on.click={session.show_help(true)}>"How to play"</button>
     </div>
   </form>

@@ -4,6 +4,11 @@ header { display: flex; align-items: center }
 header div { flex: 1 }
 h1 { font-size: 1.8rem; font-weight: 500; font-style: italic; line-height: 1.15 }
 
+.rounds { display: flex; flex-wrap: wrap; gap: 0.4rem }
+.rounds h2 { width: 100% }
+.rounds button { flex: auto; padding-inline: 0.4rem }
+.rounds [aria-pressed="true"] { color: var(--ink); background: var(--chalk); border-color: var(--ink) }
+
 .seats { display: flex; gap: 0.4rem; margin: 0; padding: 0 }
 
 .seats li {

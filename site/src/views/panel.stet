@@ -1,6 +1,8 @@
-// Everything beside the hoop while a game is on.
+// Everything beside the hoop during a game or practice.
 import ../rules/levels { Level }
 import ../state/session
+import ../state/tray
+import ./combing { Tray }
 import ./gallery { Gallery }
 import ./ledger { Ledger }
 import ./portrait { Portrait }
@@ -9,12 +11,16 @@ import ./rack { Draft, Rack }
 import ./replay { Replay }
 
 pub view Panel() {
+  live level = session.current.level
+
   <div class="panel">
-    <Heading/>
+    <Heading title={@level.title}>
+      "Round {Int(@level) + 1} of {Level.all.size} · worth {session.current.round.prize()} points"
+    </Heading>
     <Seats/>
     <Prompt/>
     if session.phase == :choosing {
-      <Rack/>
+      <Rack rack={session.current.round.puzzle.rack}/>
       <Draft/>
     } else {
       <Replay/>
@@ -23,15 +29,26 @@ pub view Panel() {
   </div>
 }
 
-view Heading() {
-  live level = session.current.level
+pub view PracticePanel() {
+  <div class="panel">
+    <Heading title="Practice combing">"Nothing here is scored or saved."</Heading>
+    <div class="patch rounds" role="group" aria-labelledby="rounds">
+      <h2 id="rounds">"Use the rack and silks of"</h2>
+      for level in Level.all {
+        <button aria-pressed={tray.level == level} on.click={tray.practice_with(level)}>
+          {level.title}
+        </button>
+      }
+    </div>
+    <Tray/>
+  </div>
+}
 
+view Heading(title: Str, children: view()) {
   <header>
     <div>
-      <h1>{@level.title}</h1>
-      <p class="aside stakes">
-        "Round {Int(@level) + 1} of {Level.all.size} · worth {session.current.round.prize()} points"
-      </p>
+      <h1>{title}</h1>
+      <p class="aside stakes">children()</p>
     </div>
     <button class="ghost small" on.click={session.show_help(true)}>"How to play"</button>
     <button class="ghost small" on.click={session.leave()}>"Menu"</button>

@@ -10,7 +10,7 @@ pub view Prompt() {
   <section class="patch prompt" tabindex="-1">
     <div role="status">
       match session.phase {
-        :lobby | :choosing => <Turn/>
+        :lobby | :practicing | :choosing => <Turn/>
         :calling => {
           <h3>"{session.mover.name} called a recipe"</h3>
           <p>"The combs run backward, last pass first…"</p>
@@ -87,7 +87,7 @@ view Choices() {
 
 view Banter() {
   live cue: (Int, Mood) = match session.phase {
-    :lobby | :choosing => (session.current.round.turn, :thinking)
+    :lobby | :practicing | :choosing => (session.current.round.turn, :thinking)
     :calling => (session.current.round.turn, :calling)
     :tangled(seat, _) => (seat, :tangled)
     :won => (session.current.round.turn, :winning)

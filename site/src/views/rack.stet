@@ -17,6 +17,7 @@ table arrow(motion: Motion, heading: Heading) -> Str {
 
 fn hint() -> Str {
   pass = hand.chalked else return "Pick up a comb to chalk its tracks on the hoop."
+  if session.is_in_tray { return "Ink goes furthest under a tooth." }
   for entry in session.current.round.log {
     if entry.clue is :thread(thread) and thread.could_follow(pass.heading) {
       return "A thread that fits ends in the middle of its ring."
@@ -26,15 +27,13 @@ fn hint() -> Str {
   "No thread runs this comb’s way yet."
 }
 
-pub view Rack() {
-  live rack = session.current.round.puzzle.rack
-
+pub view Rack(rack: List<Pass>) {
   <section aria-label="The rack">
     <header>
       <h2>"The rack"</h2>
       <p class="aside">{hint()}</p>
     </header>
-    for row, passes in @rack.chunks(@rack.size / 2) key row {
+    for row, passes in rack.chunks(rack.size / 2) key row {
       <div class="shelf">
         for pass in passes key pass.label() {
           <button
@@ -63,37 +62,41 @@ pub view Draft() {
   live title = if hand.is_shared { words.whose_recipe(@owner) } else { "Your recipe" }
   live passes = session.current.round.puzzle.secret.size
 
-  <section class="draft" aria-label={@title} tabindex="-1">
-    <header>
-      <h2>{@title}</h2>
-      <p class="aside" class.hopeless={hand.uncrossed is not none} aria-live="polite">{advice()}</p>
-    </header>
-    <div class="shelf">
-      if hand.draft is some(laid) {
-        for step in 0..@passes {
-          <Slot key={hand.owner} step={step} laid={laid.get(step)}/>
-        }
-      } else {
-        <button
-          class="plain face-down"
-          style.grid-column-end="span {@passes}"
-          on.click={hand.show_recipe()}
-        >
-          {words.show_recipe(@owner)}
-        </button>
+  <SlotShelf title={@title} advice={advice()} is_warning={hand.uncrossed is not none}>
+    if hand.draft is some(laid) {
+      for step in 0..@passes {
+        <Slot key={hand.owner} step={step} laid={laid.get(step)} on.use={hand.use_slot(step)}/>
       }
+    } else {
       <button
-        class="primary call"
-        disabled={hand.recipe is none or not session.is_persons_turn}
-        on.click={if hand.recipe is some(recipe) { session.call(recipe) }}
+        class="plain face-down"
+        style.grid-column-end="span {@passes}"
+        on.click={hand.show_recipe()}
       >
-        "Call it!"
+        {words.show_recipe(@owner)}
       </button>
-    </div>
+    }
+    <button
+      class="primary call"
+      disabled={hand.recipe is none or not session.is_persons_turn}
+      on.click={if hand.recipe is some(recipe) { session.call(recipe) }}
+    >
+      "Call it!"
+    </button>
+  </SlotShelf>
+}
+
+pub view SlotShelf(title: Str, advice: Str, is_warning: Bool = false, children: view()) {
+  <section class="draft" aria-label={title} tabindex="-1">
+    <header>
+      <h2>{title}</h2>
+      <p class="aside" class.hopeless={is_warning} aria-live="polite">{advice}</p>
+    </header>
+    <div class="shelf">children()</div>
   </section>
 }
 
-view Slot(step: Int, laid: Pass?) {
+pub view Slot(step: Int, laid: Pass?, on.use) {
   live contents = laid.map(pass => pass.label()) else "empty"
 
   <button
@@ -101,7 +104,7 @@ view Slot(step: Int, laid: Pass?) {
     class.comb={laid is not none}
     class.inviting={hand.held is not none}
     aria-label="Pass {step + 1}: {@contents}"
-    on.click={hand.use_slot(step)}
+    on.click={on.use()}
   >
     <span class="ordinal">"{step + 1}"</span>
     if laid is some(pass) {

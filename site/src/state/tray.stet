@@ -1,0 +1,33 @@
+// The tray, where someone combs round drops into a pattern of their own. It has slots of its own,
+// so that nothing laid here can be saved as a recipe, or turn up in one.
+import ../rules/drafts { Laid, in_line }
+import ../rules/game { practice_drops }
+import ../rules/levels { Level }
+import ../rules/slots { Slots }
+import ./hand
+import ./rewind
+import ./session
+
+pub var level = Level.fledgling
+var on_table = Slots(Map(), false)
+
+pub live drops = practice_drops()
+pub live laid: Laid = @on_table.seen() else panic("the tray's slots are never face down")
+pub live combed_by = in_line(@laid, @level.passes)
+
+task start_afresh {
+  run while session.is_in_tray
+  restart on @level
+
+  @on_table = Slots(Map(), false)
+  hand.put_down()
+  rewind.clear()
+}
+
+pub fn practice_with(chosen: Level) { @level = chosen }
+
+pub fn use_slot(step: Int) {
+  claim never uses Storage.set
+
+  hand.use_on(edit @on_table, step)
+}
