@@ -1,4 +1,4 @@
-// A recipe that's being run backward in the hoop.
+// A recipe that's being run backward in the hoop, or forward again.
 import math { pi }
 import ../rules/combs { Pass, whole }
 import ../rules/point { nearest }

@@ -1,7 +1,9 @@
 import test_tabs { BrowserTab, css, open_tab, wait }
-import ../helpers { lay, lay_all, shows_ink }
+import ../helpers { drawn, lay, lay_all, passes_of, shows_ink }
 import ../picture/silks
+import ../rules/combs { uncomb, whole }
 import ../rules/game { Game }
+import ../views/frame { extent }
 
 with test_tabs
 
@@ -20,8 +22,10 @@ test "the ink is combed by the slots in order, up to the first empty one" {
   lay(tab, "Wide pull left", 3)
   expect shows(tab, []) and tab.name_of(css(".hoop")) == "Round drops of ink"
   lay(tab, "Close zigzag left", 1)
+  wait(3s)
   expect shows(tab, ["Close zigzag left"]) and not shows(tab, [])
   lay(tab, "Wide pull up", 2)
+  wait(6s)
   expect shows(tab, ["Close zigzag left", "Wide pull up", "Wide pull left"])
   expect tab.name_of(css(".hoop")) == "Ink combed by 3 passes"
 
@@ -29,6 +33,57 @@ test "the ink is combed by the slots in order, up to the first empty one" {
   lay(tab, "Wide pull up", 1)
   expect shows(tab, ["Wide pull up"])
   expect tab.stored_keys(:local).is_empty()
+}
+
+test "a comb that's next in line runs forward with the ink, and one that was waiting follows it" {
+  tab = open_practice()
+  tab.click("Peacock")
+  recipe: List<Text> = ["Wide zigzag right", "Wide wave down", "Close pull right"]
+  for pass in [1, 3, 2] { lay(tab, recipe[pass - 1], pass) }
+
+  (passes, drop) = (passes_of(recipe), practice_drops()[0])
+  var seen = List<(Int, Int)>()
+  for _ in 0..22 {
+    wait(250ms)
+    if tab.count(css(".moving-comb")) == 0 { continue }
+    spine = drawn(tab, ".spine")
+    (step, along) = if spine[0].y == spine[1].y { (1, spine[0].y) } else { (2, spine[0].x) }
+    to_go = ((extent - along) * whole).ceil_div(2 * extent)
+    for place in drawn(tab, ".flowing path:first-child") {
+      home = uncomb(passes[..step + 1], passes[step].slide(place, to_go))
+      expect home.distance(drop.center).is_near(F64(drop.radius), 1.0)
+    }
+
+    seen.push((step, along))
+  }
+
+  expect seen == seen.sorted() and [1, 2].all(step => seen.count(frame => frame.0 == step) >= 5)
+  expect shows(tab, recipe)
+}
+
+test "with motion reduced, the ink is combed at once" {
+  set_time_limit(2m)
+  tab = open_practice()
+  tab.set_reduced_motion(true)
+  lay(tab, "Wide pull down", 1)
+  expect shows(tab, ["Wide pull down"])
+}
+
+test "a running comb stops if it's taken back or replaced, or the round is changed" {
+  tab = open_practice()
+  tab.click("Kingfisher")
+  lay(tab, "Wide pull up", 1)
+  wait(1s)
+  lay(tab, "Close pull up", 3)
+  expect tab.count(css(".moving-comb")) == 1
+
+  press = each("Pass 1: Wide pull up", "Fledgling", "Wide pull left")
+  left: List<Text> = if press == "Wide pull left" { [press] } else { [] }
+  if left.is_empty() { tab.click(press) } else { lay(tab, press, 1) }
+  for _ in 0..2 {
+    expect shows(tab, left) and tab.count(css(".moving-comb")) == 0
+    wait(500ms)
+  }
 }
 
 test "each round can be practiced with its own rack, slots and silks, and starts empty-handed" {
