@@ -19,10 +19,15 @@ pub type Round {
   pub readonly puzzle: Puzzle,
   pub readonly seats: Int,
   pub readonly turn: Int,
+  pub readonly comber: Int?,
   pub readonly log: List<Entry> = [],
   pub readonly winner: Int? = none,
 }
   claim 0 <= @turn < @seats
+  claim if @comber is some(seat) { 0 <= seat < @seats }
+  // The comber never has the turn, and never sews or calls.
+  claim @comber != @turn
+  claim every entry in @log { 0 <= entry.seat < @seats and @comber != entry.seat }
   // The turn stays with the winner, which is how the page knows whom to name.
   claim @winner is none or @winner == @turn
   // Everything that the table has been shown is true of the secret.
@@ -31,13 +36,15 @@ pub type Round {
   claim every method {
     identical(@puzzle, old @puzzle) and @seats == old @seats and @log.starts_with(old @log)
   }
+  claim every method { @comber == old @comber }
 
-pub fn Round.new(take dealt: Puzzle, seats: Int, first_turn: Int) -> Round {
+pub fn Round.new(take dealt: Puzzle, seats: Int, first_turn: Int, comber: Int? = none) -> Round {
   require 0 <= first_turn < seats
+  require if comber is some(seat) { 0 <= seat < seats and seat != first_turn }
   claim identical(result.puzzle, dealt) and result.seats == seats and result.turn == first_turn
-  claim result.log.is_empty() and result.winner is none
+  claim result.log.is_empty() and result.winner is none and result.comber == comber
 
-  Round { puzzle: dealt, seats, turn: first_turn }
+  Round { puzzle: dealt, seats, turn: first_turn, comber }
 }
 
 pub fn Round.allows(self, move: Move) -> Bool {
@@ -77,9 +84,10 @@ pub fn Round.play(edit self, move: Move) -> Bool {
   claim if move is :ask(_, _) { @winner == old @winner }
   claim if @winner is not none { @log == old @log }
 
-  // Every other move gives the table one more clue, and passes the turn on.
+  // Every other move gives the table one more clue, and passes the turn on, over the comber.
   claim if result and @winner is none {
-    @log.size == old @log.size + 1 and @turn == (old @turn + 1) % @seats
+    places = if @comber == (old @turn + 1) % @seats { 2 } else { 1 }
+    @log.size == old @log.size + 1 and @turn == (old @turn + places) % @seats
   }
 
   claim if result and move is :ask(needle, step) {
@@ -104,6 +112,7 @@ pub fn Round.play(edit self, move: Move) -> Bool {
 
   @log.push(Entry { seat: @turn, clue })
   @turn = (@turn + 1) % @seats
+  if @comber == @turn { @turn = (@turn + 1) % @seats }
   true
 }
 
@@ -124,11 +133,18 @@ pub fn Round.prize(self) -> Int {
   max(least_prize, points_per_pass * @puzzle.secret.size - threads)
 }
 
+// What threads and tangles have cost the table.
+fn Round.losses(self) -> Int {
+  tangles = @log.count(entry => entry.clue is :tangle(_))
+  points_per_pass * @puzzle.secret.size - @prize() + tangle_cost * tangles
+}
+
 pub fn Round.points(self, seat: Int) -> Int {
-  // Only the winner gains anything, and nobody loses by another's mistake.
-  claim if @winner != seat { result <= 0 }
+  // Only the winner and the comber gain anything, and nobody loses by another's mistake.
+  claim if @winner != seat and @comber != seat { result <= 0 }
   claim if every entry in @log { entry.seat != seat or entry.clue is :thread(_) } { result >= 0 }
 
+  if @comber == seat { return @losses() }
   tangles = @log.count(entry => entry.seat == seat and entry.clue is :tangle(_))
   (if @winner == seat { @prize() } else { 0 }) - tangle_cost * tangles
 }

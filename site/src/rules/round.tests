@@ -3,9 +3,14 @@ import ./drops { Drop }
 const down = Pass { teeth: :wide, motion: :pull, heading: :down }
 const right = Pass { ..down, heading: :right }
 
-fn round_for_three() -> Round {
+fn round_for_three(comber: Int? = none) -> Round {
   drop = Drop { center: Point { x: 700, y: -300 }, radius: 4000, silks: [0] }
-  Round(Puzzle.checked([down, right], [drop], [down, right]) else panic("unfair"), 3, 2)
+  Round(
+    Puzzle.checked([down, right], [drop], [down, right]) else panic("unfair"),
+    3,
+    2,
+    comber: comber,
+  )
 }
 
 test "threads shrink the prize, a tangle costs its caller, and the right call wins" {
@@ -43,4 +48,19 @@ test "a move that makes no sense is refused" {
   expect not played.play(:ask(Point {}, -1))
   expect not played.play(:call([down]))
   expect not played.play(:call([down, Pass { ..right, teeth: :fine }]))
+}
+
+test "turns skip the comber, who gains what threads and tangles cost the others" {
+  var played = round_for_three(comber: 1)
+  expect played.play(:ask(Point {}, 1)) and played.turn == 0 and played.points(1) == 1
+  expect played.play(:call([right, down])) and played.turn == 2
+  expect played.play(:call([down, right]))
+  expect [0, 1, 2].map(seat => played.points(seat)) == [-3, 4, 9]
+}
+
+test "a thread that no longer lowers the prize gives the comber nothing" {
+  var played = round_for_three(comber: 1)
+  for gain in [1, 2, 3, 4, 5, 6, 6, 6] {
+    expect played.play(:ask(Point {}, 0)) and played.points(1) == gain
+  }
 }
