@@ -97,6 +97,23 @@ pub fn rounds_won(count: Int) -> List<Event> {
   events
 }
 
+// The same, for a table that takes turns to comb. Anyone who has combed so far set what was dealt.
+pub fn taking_turns(names: [Text], rivals: List<Rival> = [], won: Int = 1) -> Record {
+  var saved = Record { seed, players: seating(names, rivals), takes_turns: true }
+  for event in rounds_won(won) {
+    if event is :played(:call(secret)) and saved.replay()?.is_combing == true {
+      saved.events.push(:set_pattern(secret))
+    }
+
+    saved.events.push(event)
+  }
+
+  saved
+}
+
+// This can be set in the second round.
+pub const adas_pattern: List<Text> = ["Close zigzag left", "Wide pull up", "Wide pull left"]
+
 // What `seed` deals in this round.
 pub fn puzzle_of(level: Level) -> Puzzle {
   saved = Record { seed, players: seating([""], []), events: rounds_won(Int(level)) }

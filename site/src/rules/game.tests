@@ -14,3 +14,17 @@ test "a tie has several leaders" {
   expect leaders([4, 9, -3]) == [1]
   expect leaders([-3, -6, -3]) == [0, 2]
 }
+
+test "the combers are the seats before those that go first, and only people are waited for" {
+  seats = each(1..=4)
+  var played = Game(9, seats, takes_turns: true, people: [0]), combers = ""
+  for _ in Level.all {
+    combers += played.round.comber.map(seat => "{seat}") else "-"
+    dealt = played.round.puzzle.secret
+    expect played.set_pattern(dealt) == (played.round.comber == 0)
+    expect played.play(:call(dealt))
+    _ = played.next_round()
+  }
+
+  expect combers == ["-----", "-0101", "--120", "-0123"][seats - 1]
+}

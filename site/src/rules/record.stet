@@ -1,6 +1,7 @@
 // What's saved of a game: who's playing, and enough to play it all again.
 import json { Json }
 import random { Rng }
+import ./combs { Pass }
 import ./game { Game }
 import ./rivals { Rival }
 import ./round { Move }
@@ -9,14 +10,16 @@ pub const most_seats = 4
 
 pub data Player is Json { name: Text, rival: Rival? = none }
 
-pub type Event = played(Move) | next_round
+pub type Event = played(Move) | next_round | set_pattern(recipe: List<Pass>)
 pub Event is Json
 
-// `seed` deals the puzzles, and `luck` throws the rivals' dice.
+// `seed` deals the puzzles, and `luck` throws the rivals' dice. With `takes_turns`, the seats take
+// turns to comb.
 pub data Record is Json {
   seed: Int = 0,
   luck: Int = 0,
   players: List<Player> = [],
+  takes_turns: Bool = false,
   events: List<Event> = [],
 }
 
@@ -31,11 +34,13 @@ pub proof fn dice_owe_nothing_to_the_deal(played: Record, seed: Int) {
 // Returns none if this isn't a game that could have been played.
 pub fn Record.replay(self) -> Game? {
   if @players.is_empty() or @players.size > most_seats { return none }
-  var replayed = Game(@seed, @players.size)
+  people = List.filled_by(@players.size, seat => seat).filter(seat => @players[seat].rival is none)
+  var replayed = Game(@seed, @players.size, takes_turns: @takes_turns, people: people)
   for event in @events {
     is_allowed = match event {
       :played(move) => replayed.play(move)
       :next_round => replayed.next_round()
+      :set_pattern(recipe) => replayed.set_pattern(recipe)
     }
 
     if not is_allowed { return none }
