@@ -3,6 +3,7 @@ import ./rules/clues { Tangle }
 import ./rules/game { leaders }
 import ./rules/point { Point }
 import ./rules/record { Player }
+import ./rules/round { Round }
 
 // This makes the hoop 200 mm across.
 const units_per_mm = 100
@@ -44,6 +45,12 @@ pub fn snag(tangle: Tangle) -> Text {
     1 => "Pass {right} lifted cleanly, but pass {wrong} was wrong."
     else => "Passes {right} lifted cleanly, but pass {wrong} was wrong."
   }
+}
+
+pub fn win(players: [Player], won: Round) -> Text {
+  news = "Perfect circles! {players[won.turn].name} won {won.prize()} points"
+  seat = won.comber else return news
+  "{news}, and {players[seat].name} gained {won.points(seat)} for combing"
 }
 
 pub fn outcome(players: [Player], scores: [Int]) -> Text {

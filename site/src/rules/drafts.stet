@@ -34,20 +34,27 @@ pub fn Drafts.put(edit self, round: RoundId, seat: Int, laid: Laid) {
   @by_seat[seat] = laid
 }
 
-// Whose the slots are. It's none only at a table of rivals, which the lobby can't seat.
-pub fn next_person(players: [Player], turn: Size) -> Int? {
-  claim (result is none) == every player in players { player.rival is not none }
+// Whose the slots are. It's none if only rivals are solving.
+pub fn next_person(players: [Player], turn: Size, comber: Int?) -> Int? {
+  claim (result is none) == every seat in 0..players.size {
+    players[seat].rival is not none or comber == seat
+  }
+
   claim if result is some(seat) {
-    players[seat].rival is none and every other in 0..players.size {
-      players[other].rival is not none or (seat < turn, seat) <= (other < turn, other)
+    players[seat].rival is none and comber != seat and every other in 0..players.size {
+      players[other].rival is not none or comber == other or (seat < turn, seat) <= (other < turn, other)
     }
   }
 
   for seat in turn..players.size {
-    if players[seat].rival is none { return seat }
+    if players[seat].rival is none and comber != seat { return seat }
   }
 
-  players.find_where(player => player.rival is none)
+  for seat, player in players {
+    if player.rival is none and comber != seat { return seat }
+  }
+
+  none
 }
 
 // The combs in the slots, in order, up to the first empty one.

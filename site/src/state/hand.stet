@@ -38,8 +38,9 @@ live passes = session.current.round.puzzle.secret.size
 
 pub live is_shared = session.players.count(player => player.rival is none) > 1
 
-// The seat whose recipe is in the slots.
-pub live owner = next_person(session.players, session.current.round.turn) else 0
+// The seat whose recipe is in the slots, if there are any.
+pub live owner: Int? =
+  next_person(session.players, session.current.round.turn, session.current.round.comber)
 
 // This runs before the page is drawn, so a recipe is never drawn under the next person's name.
 task set_out {
@@ -47,7 +48,11 @@ task set_out {
   restart on session.round_id, @owner
 
   @kept.read_again()
-  var laid = @kept.value.get(session.round_id, @owner)
+  var laid: Laid = if @owner is some(seat) {
+    @kept.value.get(session.round_id, seat)
+  } else {
+    Map()
+  }
 
   // Another version of the page may have saved a comb that can't be called here.
   laid.retain((step, pass) => 0 <= step < @passes and session.current.round.puzzle.rack.has(pass))
@@ -89,10 +94,11 @@ pub fn use_slot(step: Int) {
   claim never uses Round.play
   claim never uses Storage.set except [keep]
 
+  seat = @owner else return
   earlier = @draft
   @on_table.use(step, edit @held)
   if @draft is some(laid) and laid != earlier and session.is_up_to_date() {
-    keep(session.round_id, @owner, laid)
+    keep(session.round_id, seat, laid)
   }
 }
 

@@ -1,4 +1,4 @@
-// The game's five hoops in miniature, each with the name of whoever uncombed it.
+// The game's five hoops in miniature, each with what its winner and any comber gained.
 import ../picture/marbling { Marbling, path_through }
 import ../picture/silks
 import ../rules/levels { Level }
@@ -24,6 +24,9 @@ view Keepsake(level: Level) {
     <em>{level.title}</em>
     if @finished is some(round) and round.winner is some(seat) {
       <strong class="taker seat-{seat}">"{session.player(seat).name} +{round.prize()}"</strong>
+      if round.comber is some(comber) {
+        <span class="taker seat-{comber}">"{session.player(comber).name} +{round.points(comber)}"</span>
+      }
     }
   </li>
 }

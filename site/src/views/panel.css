@@ -30,7 +30,9 @@ h1 { font-size: 1.8rem; font-weight: 500; font-style: italic; line-height: 1.15 
 .seats li[aria-current="true"] { background: var(--paper); border-color: var(--seat) }
 .seats :global(.portrait) { grid-row: span 2 }
 .name { overflow: hidden; text-overflow: ellipsis; white-space: nowrap; font-size: 0.95rem }
+.standing { display: flex; flex-wrap: wrap; align-items: baseline; column-gap: 0.25rem }
 .score { font-size: 1.25rem }
+.comber { font-size: 0.72rem; font-style: italic }
 
 @media (max-width: 1180px) {
   .seats { gap: 0.1rem; --portrait: 1.8rem }

@@ -1,5 +1,6 @@
 // Everything beside the hoop during a game or practice.
 import ../rules/levels { Level }
+import ../state/hand
 import ../state/session
 import ../state/tray
 import ./combing { Tray }
@@ -21,7 +22,7 @@ pub view Panel() {
     <Prompt/>
     if session.phase == :choosing {
       <Rack rack={session.current.round.puzzle.rack}/>
-      <Draft/>
+      if hand.owner is some(seat) { <Draft seat={seat}/> }
     } else {
       <Replay/>
     }
@@ -63,7 +64,10 @@ view Seats() {
       <li class="seat-{seat}" aria-current={seat == session.current.round.turn}>
         <Portrait rival={player.rival}/>
         <span class="name">{player.name}</span>
-        <strong class="score">"{@scores[seat]}"</strong>
+        <span class="standing">
+          <strong class="score">"{@scores[seat]}"</strong>
+          if session.current.round.comber == seat { <span class="comber">"Comber"</span> }
+        </span>
       </li>
     }
   </ol>

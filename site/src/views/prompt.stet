@@ -50,7 +50,7 @@ view Tangled(seat: Int, tangle: Tangle) {
 }
 
 view Won() {
-  live news = "Perfect circles! {session.mover.name} won {session.current.round.prize()} points"
+  live news = words.win(session.players, session.current.round)
 
   if session.current.is_over() {
     <h3 class="outcome">{words.outcome(session.players, session.current.scores())}</h3>

@@ -57,15 +57,15 @@ fn advice() -> Text {
   "Passes {step + 1} and {step + 2} don’t cross, so this can’t win."
 }
 
-pub view Draft() {
-  live owner = session.player(hand.owner)
+pub view Draft(seat: Int) {
+  live owner = session.player(seat)
   live title = if hand.is_shared { words.whose_recipe(@owner) } else { "Your recipe" }
   live passes = session.current.round.puzzle.secret.size
 
   <SlotShelf title={@title} advice={advice()} is_warning={hand.uncrossed is not none}>
     if hand.draft is some(laid) {
       for step in 0..@passes {
-        <Slot key={hand.owner} step={step} laid={laid.get(step)} on.use={hand.use_slot(step)}/>
+        <Slot key={seat} step={step} laid={laid.get(step)} on.use={hand.use_slot(step)}/>
       }
     } else {
       <button
