@@ -1,11 +1,13 @@
 // The page: the hoop on one side, and the lobby or the controls on the other.
 import widgets/dialog
 import widgets/toasts
+import ./rules/game { Game }
 import ./rules/record { Record }
 import ./rules/round { Round }
 import ./state/hand
 import ./state/session
-import ./views/combing { TrayHoop }
+import ./state/tray
+import ./views/combing { BareHoop, TrayHoop }
 import ./views/help { Help }
 import ./views/hoop { Hoop }
 import ./views/lobby { Lobby }
@@ -14,7 +16,9 @@ import ./views/sampler { Sampler }
 
 // Apart from replaying a saved game, no move goes around the claims in state/session.
 claim never uses Round.play except [session.sew, session.try_call, Record.replay]
-claim never uses session.save except [session.sew, session.try_call, session.next_round]
+claim never uses session.save except [session.sew, session.try_call, session.next_round, session.set_pattern]
+claim never uses Game.set_pattern except [session.set_pattern, Record.replay]
+claim never uses session.set_pattern except [tray.set_pattern]
 claim never uses session.sew except [session.ask, session.play_for_rival]
 
 // `leave` is listed because it stops a call that's under way.
@@ -49,7 +53,13 @@ view Page() {
       <div class="stand"><TrayHoop/></div>
       <PracticePanel/>
     } else {
-      <div class="stand"><Hoop/></div>
+      <div class="stand">
+        match session.phase {
+          :looking_away => <BareHoop/>
+          :combing => <TrayHoop/>
+          else => <Hoop/>
+        }
+      </div>
       <Panel/>
     }
     if session.is_help_open { <Help/> }

@@ -12,6 +12,11 @@ pub fn whose_turn(player: Player) -> Text {
   if player.name == "You" { "Your turn" } else { "{player.name}’s turn" }
 }
 
+pub fn look_away(comber: Player) -> Text {
+  verb = if comber.name == "You" { "comb" } else { "combs" }
+  "{comber.name} {verb} this round. Everyone else, look away."
+}
+
 pub fn whose_recipe(player: Player) -> Text {
   if player.name == "You" { "Your recipe" } else { "{player.name}’s recipe" }
 }

@@ -36,8 +36,6 @@ pub live uncrossed: Int? = if @draft is some(laid) { first_uncrossed(laid, @pass
 
 live passes = session.current.round.puzzle.secret.size
 
-pub live is_shared = session.players.count(player => player.rival is none) > 1
-
 // The seat whose recipe is in the slots, if there are any.
 pub live owner: Int? =
   next_person(session.players, session.current.round.turn, session.current.round.comber)
@@ -56,7 +54,7 @@ task set_out {
 
   // Another version of the page may have saved a comb that can't be called here.
   laid.retain((step, pass) => 0 <= step < @passes and session.current.round.puzzle.rack.has(pass))
-  @on_table = Slots(laid, @is_shared)
+  @on_table = Slots(laid, session.is_shared)
   @held = none
 }
 

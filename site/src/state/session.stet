@@ -13,7 +13,7 @@ import ../rules/rivals { Rival }
 import ../rules/round { Round }
 import ./rewind
 
-pub type Phase = lobby | practicing | choosing | calling | tangled(seat: Int, tangle: Tangle) | won
+pub type Phase = lobby | practicing | looking_away | combing | choosing | calling | tangled(seat: Int, tangle: Tangle) | won
 
 const save_key = "game"
 
@@ -35,9 +35,18 @@ pub live round_id = RoundId {
 }
 
 pub live players = @history.players
-pub live mover = player(@current.round.turn)
+pub live is_shared = @players.count(seated => seated.rival is none) > 1
+
+// The seat that the table is waiting for.
+pub live movers_seat = if @current.is_combing and @current.round.comber is some(seat) {
+  seat
+} else {
+  @current.round.turn
+}
+
+pub live mover = player(@movers_seat)
 pub live is_persons_turn = @phase == :choosing and @mover.rival is none
-pub live is_in_tray = @phase == :practicing
+pub live is_in_tray = @phase is :practicing | :combing
 
 // Whether a game's pattern is in the hoop.
 pub live is_in_play = @phase is :choosing | :calling | :tangled(_, _) | :won
@@ -103,7 +112,10 @@ fn warn(text: Str) { toasts.show(text, kind: :warning, duration: 12s) }
 // Shows the round as it stands, with nothing under way.
 fn settle() {
   @needle = none
-  if @current.round.winner is none {
+  if @current.is_combing {
+    rewind.clear()
+    @phase = if @is_shared { :looking_away } else { :combing }
+  } else if @current.round.winner is none {
     rewind.clear()
     @phase = :choosing
   } else {
@@ -133,12 +145,37 @@ pub fn is_up_to_date() -> Bool { @history.can_replace(latest_save()) }
 fn save(take event: Event) -> Bool {
   @history.events.push(event)
   if not is_up_to_date() {
-    show_lobby()
-    warn("Another tab has played since, so that move wasn’t made.")
+    refuse_late_move()
     return false
   }
 
   @saved.set(@history)
+  true
+}
+
+fn refuse_late_move() {
+  show_lobby()
+  warn("Another tab has played since, so that move wasn’t made.")
+}
+
+pub fn start_combing() {
+  if @phase == :looking_away { @phase = :combing }
+}
+
+// Returns false if it's refused.
+pub fn set_pattern(recipe: List<Pass>) -> Bool {
+  claim before Game.set_pattern(_, combed) { combed == recipe and is_up_to_date returned true }
+  claim before save(event) { event == :set_pattern(recipe) and Game.set_pattern returned true }
+  claim before settle() { save returned true }
+
+  // `save` lets a tab repeat the move that it missed, which here would confirm a guess.
+  if not is_up_to_date() {
+    refuse_late_move()
+    return false
+  }
+
+  if not @current.set_pattern(recipe) or not save(:set_pattern(recipe)) { return false }
+  settle()
   true
 }
 

@@ -1,7 +1,7 @@
 // The tray, where someone combs round drops into a pattern of their own. It has slots of its own,
 // so that nothing laid here can be saved as a recipe, or turn up in one.
 import ../rules/combs { Pass }
-import ../rules/drafts { Laid, in_line }
+import ../rules/drafts { Laid, first_uncrossed, in_line }
 import ../rules/game { practice_drops }
 import ../rules/levels { Level }
 import ../rules/slots { Slots }
@@ -9,21 +9,29 @@ import ./hand
 import ./rewind
 import ./session
 
-pub var level = Level.fledgling
+var practice_level = Level.fledgling
 var on_table = Slots(Map(), false)
 
 // The passes that the latest comb added to the end of the line.
 var added: List<Pass> = []
 
-pub live drops = practice_drops()
+var refused: List<Pass>? = none
+
+pub live is_practice = session.phase == :practicing
+pub live level = if @is_practice { @practice_level } else { session.current.level }
+pub live drops = if @is_practice { practice_drops() } else { session.current.round.puzzle.drops }
 pub live laid: Laid = @on_table.seen() else panic("the tray's slots are never face down")
 pub live combed_by = in_line(@laid, @level.passes)
+pub live uncrossed: Int? = if @is_practice { none } else { first_uncrossed(@laid, @level.passes) }
+pub live can_set = @combed_by.size == @level.passes and @uncrossed is none
+pub live has_other_answer = @refused == @combed_by
 
 task start_afresh {
   restart on session.is_in_tray, @level
 
   @on_table = Slots(Map(), false)
   @added = []
+  @refused = none
   if session.is_in_tray { hand.put_down() }
 }
 
@@ -35,7 +43,7 @@ task run_combs {
   await rewind.play_to(0)
 }
 
-pub fn practice_with(chosen: Level) { @level = chosen }
+pub fn practice_with(chosen: Level) { @practice_level = chosen }
 
 pub fn use_slot(step: Int) {
   claim never uses Storage.set
@@ -43,4 +51,11 @@ pub fn use_slot(step: Int) {
   earlier = @combed_by
   hand.use_on(edit @on_table, step)
   @added = if @combed_by.starts_with(earlier) { @combed_by[earlier.size..] } else { [] }
+}
+
+pub fn set_pattern() {
+  // What's set is the very recipe that the tray's ink is combed by.
+  claim before session.set_pattern(recipe) { recipe == @combed_by }
+
+  if not session.set_pattern(@combed_by) { @refused = @combed_by }
 }

@@ -1,9 +1,8 @@
 import test_tabs { BrowserTab, css, wait }
 import ../helpers {
-  adas_pattern, call, come_back, drawn, headline, lay, passes_of, resume_game, sew_from_middle,
-  taking_turns,
+  adas_pattern, call, come_back, drawn, headline, lay, lay_all, puzzle_of, resume_game,
+  sew_from_middle, shows_ink, taking_turns,
 }
-import ../rules/record { Record }
 
 with test_tabs
 
@@ -15,13 +14,56 @@ fn scores(tab: BrowserTab) -> List<Int> {
 
 fn comber(tab: BrowserTab) -> Text { tab.texts(css(".seats li:has(.comber) .name")).join(", ") }
 
-fn open_combed(saved: Record, recipe: [Text]) -> BrowserTab {
-  resume_game(Record { ..saved, events: saved.events + [:set_pattern(passes_of(recipe))] })
+fn set_pattern(tab: BrowserTab, recipe: [Text]) {
+  lay_all(tab, recipe)
+  tab.click("Set this pattern")
+}
+
+// Ada and Bo's second round, just after she has set her pattern.
+fn open_combed() -> BrowserTab {
+  tab = resume_game(taking_turns(["Ada", "Bo"]))
+  tab.click("Start combing")
+  set_pattern(tab, adas_pattern)
+  tab
+}
+
+test "a person combs the deal's drops while the others look away, and sets what they saw" {
+  set_time_limit(2m)
+  tab = resume_game(taking_turns(["Ada", "Bo"]))
+  expect headline(tab) == "Ada combs this round. Everyone else, look away."
+  expect scores(tab) == [10, 0] and tab.count(css(".band, .comb, .slot")) == 0
+  tab.click("Start combing")
+  dealt = puzzle_of(:kingfisher).drops
+  expect shows_ink(tab, dealt, []) and tab.texts(css("[aria-current=true] .name")) == ["Ada"]
+  expect not tab.is_visible("Sew pass 1") and not tab.is_visible("Call it!")
+  lay(tab, "Wide pull left", 3)
+  expect shows_ink(tab, dealt, [])
+  lay(tab, "Close zigzag left", 1)
+  wait(3s)
+  expect shows_ink(tab, dealt, ["Close zigzag left"]) and tab.is_disabled("Set this pattern")
+  lay(tab, "Close pull left", 2)
+  expect tab.is_visible("Passes 1 and 2 don’t cross, so this can’t be set.")
+  expect tab.is_disabled("Set this pattern")
+
+  lay(tab, "Wide pull up", 2)
+  feathers = ink(tab)
+  tab.click("Set this pattern")
+  expect ink(tab) == feathers and shows_ink(tab, dealt, adas_pattern)
+  expect headline(tab) == "Bo’s turn" and tab.texts(css(".draft h2")) == ["Bo’s recipe"]
+  expect tab.count(css(".slot.comb, [aria-pressed=true], .track")) == 0
+  expect tab.is_focused(css(".prompt")) and tab.stored_keys(:local) == ["game"]
+}
+
+fn ink(tab: BrowserTab) -> List<Text?> {
+  List.filled_by(
+    tab.count(css(".satin path")),
+    index => tab.attribute(css(".satin path:nth-child({index + 1})"), "d"),
+  )
 }
 
 test "the comber gains from each thread, and from a wrong call once its combs have run" {
   set_time_limit(2m)
-  tab = open_combed(taking_turns(["Ada", "Bo"]), adas_pattern)
+  tab = open_combed()
   expect comber(tab) == "Ada" and tab.is_visible("Comber")
   sew_from_middle(tab, 1)
   sew_from_middle(tab, 3)
@@ -46,7 +88,7 @@ test "the comber gains from each thread, and from a wrong call once its combs ha
 
 test "the comber stops gaining when the prize stops falling" {
   set_time_limit(2m)
-  tab = open_combed(taking_turns(["Ada", "Bo"]), adas_pattern)
+  tab = open_combed()
   for expected in [11, 12, 13, 14, 15, 16, 17, 18, 19, 20, 21, 21, 21] {
     sew_from_middle(tab, 1)
     expect scores(tab) == [expected, 0]
@@ -57,11 +99,15 @@ test "the comber stops gaining when the prize stops falling" {
   expect scores(tab) == [21, 4]
 }
 
-test "turns and slots skip the comber" {
+test "a rival waits for the pattern, and then turns and slots skip the comber" {
   set_time_limit(2m)
-  tab = open_combed(taking_turns(["Ada", "Bo"], rivals: [:heron], won: 2), [
-    "Close wave down", "Wide zigzag left", "Wide pull down",
-  ])
+  tab = resume_game(taking_turns(["Ada", "Bo"], rivals: [:heron], won: 2))
+  waiting = tab.stored(:local, "game")
+  wait(1m)
+  tab.click("Start combing")
+  wait(1h)
+  expect tab.stored(:local, "game") == waiting and tab.count(css(".banter, .needle")) == 0
+  set_pattern(tab, ["Close wave down", "Wide zigzag left", "Wide pull down"])
   expect headline(tab) == "Heron’s turn" and scores(tab) == [10, 15, 0]
   lay(tab, "Wide wave down", 1)
   wait(4s)
@@ -76,7 +122,9 @@ test "turns and slots skip the comber" {
 
 test "a lone comber has chalk but no slots, and a rival combs what was dealt" {
   set_time_limit(2m)
-  tab = open_combed(taking_turns(["Ada"], rivals: [:heron]), adas_pattern)
+  tab = resume_game(taking_turns(["Ada"], rivals: [:heron]))
+  expect headline(tab) == "Ada’s turn to comb"
+  set_pattern(tab, adas_pattern)
   tab.press_in(css(".hoop"), "enter")
   tab.click("Wide pull up")
   expect tab.count(css(".needle")) == 0 and tab.count(css(".track")) == 3
@@ -94,4 +142,31 @@ test "a lone comber has chalk but no slots, and a rival combs what was dealt" {
   call(tab, ["Wide pull left", "Wide wave down", "Close wave left"])
   wait(9s)
   expect tab.texts(css(".gallery li:nth-child(3) .taker")) == ["Ada +14", "Heron +1"]
+}
+
+test "combing starts afresh on resuming, and a tab that's behind can't set a pattern" {
+  set_time_limit(2m)
+  [first, second] = [0, 1].map(_ => resume_game(taking_turns(["Ada", "Bo"]))) else panic("two tabs")
+  first.click("Start combing")
+  lay_all(first, adas_pattern[..2])
+  if each(true, false) { first.reload() } else { first.click("Menu") }
+  first.click("Resume your game")
+  expect headline(first) == "Ada combs this round. Everyone else, look away."
+  first.click("Start combing")
+  expect first.count(css(".slot")) == 3 and first.count(css(".slot.comb")) == 0
+  set_pattern(first, adas_pattern)
+
+  saved = first.stored(:local, "game")
+  second.click("Start combing")
+  set_pattern(second, if each(true, false) { dealt_pattern } else { adas_pattern })
+  expect second.is_visible("Another tab has played since, so that move wasn’t made.")
+  expect second.stored(:local, "game") == saved
+  second.click("Resume your game")
+  come_back(first)
+  for tab in [second, first] { lay_all(tab, adas_pattern) }
+  for tab in [second, first] {
+    tab.click("Call it!")
+    wait(9s)
+    expect scores(tab) == [10, 15]
+  }
 }

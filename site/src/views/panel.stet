@@ -23,10 +23,12 @@ pub view Panel() {
     if session.phase == :choosing {
       <Rack rack={session.current.round.puzzle.rack}/>
       if hand.owner is some(seat) { <Draft seat={seat}/> }
-    } else {
+    } else if session.phase == :combing {
+      <Tray/>
+    } else if session.is_in_play {
       <Replay/>
     }
-    if session.phase == :won { <Gallery/> } else { <Ledger/> }
+    if session.phase == :won { <Gallery/> } else if session.is_in_play { <Ledger/> }
   </div>
 }
 
@@ -61,7 +63,7 @@ view Seats() {
 
   <ol class="seats" aria-label="Scores">
     for seat, player in session.players key seat {
-      <li class="seat-{seat}" aria-current={seat == session.current.round.turn}>
+      <li class="seat-{seat}" aria-current={seat == session.movers_seat}>
         <Portrait rival={player.rival}/>
         <span class="name">{player.name}</span>
         <span class="standing">

@@ -6,11 +6,22 @@ import ../state/session
 import ../words
 import ./portrait { Portrait }
 
+// The tray takes its focus with it when a pattern is set, so this card picks it up.
 pub view Prompt() {
-  <section class="patch prompt" tabindex="-1">
+  live is_combed = session.phase == :choosing and session.current.round.comber is not none
+
+  <section class="patch prompt" tabindex="-1" autofocus={@is_combed}>
     <div role="status">
       match session.phase {
         :lobby | :practicing | :choosing => <Turn/>
+        :looking_away => <h3>{words.look_away(session.mover)}</h3>
+        :combing => {
+          <h3>"{words.whose_turn(session.mover)} to comb"</h3>
+          <p>
+            "Lay a comb in each slot, with each pass crossing the last, and set your pattern. "
+            "You’ll gain whatever it costs the table to undo."
+          </p>
+        }
         :calling => {
           <h3>"{session.mover.name} called a recipe"</h3>
           <p>"The combs run backward, last pass first…"</p>
@@ -72,6 +83,8 @@ view Choices() {
         "Sew pass {step + 1}"
       </button>
     }
+  } else if session.phase == :looking_away {
+    <button class="primary" autofocus on.click={session.start_combing()}>"Start combing"</button>
   } else if session.phase is :tangled(_, _) {
     <button class="primary" autofocus on.click={session.smooth_out()}>
       "Back to the feathers"
@@ -87,7 +100,7 @@ view Choices() {
 
 view Banter() {
   live cue: (Int, Mood) = match session.phase {
-    :lobby | :practicing | :choosing => (session.current.round.turn, :thinking)
+    :lobby | :practicing | :looking_away | :combing | :choosing => (session.movers_seat, :thinking)
     :calling => (session.current.round.turn, :calling)
     :tangled(seat, _) => (seat, :tangled)
     :won => (session.current.round.turn, :winning)

@@ -59,7 +59,7 @@ fn advice() -> Text {
 
 pub view Draft(seat: Int) {
   live owner = session.player(seat)
-  live title = if hand.is_shared { words.whose_recipe(@owner) } else { "Your recipe" }
+  live title = if session.is_shared { words.whose_recipe(@owner) } else { "Your recipe" }
   live passes = session.current.round.puzzle.secret.size
 
   <SlotShelf title={@title} advice={advice()} is_warning={hand.uncrossed is not none}>
@@ -76,13 +76,12 @@ pub view Draft(seat: Int) {
         {words.show_recipe(@owner)}
       </button>
     }
-    <button
-      class="primary call"
+    <ShelfButton
       disabled={hand.recipe is none or not session.is_persons_turn}
       on.click={if hand.recipe is some(recipe) { session.call(recipe) }}
     >
       "Call it!"
-    </button>
+    </ShelfButton>
   </SlotShelf>
 }
 
@@ -94,6 +93,10 @@ pub view SlotShelf(title: Str, advice: Str, is_warning: Bool = false, children: 
     </header>
     <div class="shelf">children()</div>
   </section>
+}
+
+pub view ShelfButton(children: view(), ...button) {
+  <button class="primary call" ...>children()</button>
 }
 
 pub view Slot(step: Int, laid: Pass?, on.use) {
