@@ -33,7 +33,7 @@ claim never uses hand.keep except [hand.use_slot]
 claim before hand.keep(_, _, _) { session.is_up_to_date returned true }
 
 // A new game doesn't replace an unfinished one unless the player agrees.
-claim before session.start(_) {
+claim before session.start(_, _) {
   Record.is_unfinished returned false or dialog.confirm returned true
 }
 

@@ -65,7 +65,7 @@ fn latest_save() -> Record {
 
 pub fn player(seat: Int) -> Player { @players.get(seat) else Player { name: "Nobody" } }
 
-pub action new_game(seated: List<Player>) {
+pub action new_game(seated: List<Player>, takes_turns: Bool) {
   skip if running
 
   if latest_save().is_unfinished() {
@@ -79,16 +79,16 @@ pub action new_game(seated: List<Player>) {
     if not is_agreed { return }
   }
 
-  start(seated)
+  start(seated, takes_turns)
 }
 
-fn start(take seated: List<Player>) {
+fn start(take seated: List<Player>, takes_turns: Bool) {
   // The deal and the rivals' luck each come from a draw of their own.
   claim before replace_game(begun) {
     Random.below.calls.map(draw => draw.result) == [some(begun.seed), some(begun.luck)]
   }
 
-  replace_game(Record { seed: any_seed(), luck: any_seed(), players: seated })
+  replace_game(Record { seed: any_seed(), luck: any_seed(), players: seated, takes_turns })
   resume()
 }
 

@@ -3,6 +3,7 @@ import ../helpers {
   adas_pattern, call, come_back, drawn, headline, lay, lay_all, puzzle_of, resume_game,
   sew_from_middle, shows_ink, taking_turns,
 }
+import ../rules/rivals { Rival }
 
 with test_tabs
 
@@ -169,4 +170,17 @@ test "combing starts afresh on resuming, and a tab that's behind can't set a pat
     wait(9s)
     expect scores(tab) == [10, 15]
   }
+}
+
+test "each round's comber is marked among the scores" {
+  set_time_limit(2m)
+  tables: List<(List<Text>, List<Rival>, List<Text>)> = [
+    (["Ada", "Bo"], [], ["", "Ada", "Bo", "Ada", "Bo"]),
+    (["Ada", "Bo", "Cy"], [], ["", "", "Bo", "Cy", "Ada"]),
+    (["Ada"], [:wren, :heron, :magpie], ["", "Ada", "Wren", "Heron", "Magpie"]),
+  ]
+
+  (names, rivals, combers) = tables[each(0..3)]
+  won = each(0..5)
+  expect comber(resume_game(taking_turns(names, rivals: rivals, won: won))) == combers[won]
 }

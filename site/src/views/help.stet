@@ -38,6 +38,18 @@ pub view Help() {
         "its tracks. The dotted gap between a thread and its needle was made by the later passes. "
         "And a thread on a track that several combs share tells your rivals little."
       </dd>
+      <dt>"Practice"</dt>
+      <dd>
+        "“Practice combing”, on the menu, gives you a tray of round drops and any round’s rack. Lay "
+        "combs in the slots to see what each does to the ink. Nothing is scored or saved."
+      </dd>
+      <dt>"Comb"</dt>
+      <dd>
+        "With “Take turns to comb”, rounds 2 to 5 each have a comber, or 3 to 5 at a table of three. "
+        "While the others look away, the comber makes the pattern and sets it, and then takes no "
+        "turns. They gain 1 point for each thread that lowers the prize, and {tangle_cost} for each "
+        "wrong call."
+      </dd>
     </dl>
     <button class="primary" on.click={session.show_help(false)}>"Got it"</button>
   </dialog.Dialog>

@@ -31,3 +31,5 @@ h1 em { color: var(--madder) }
 .rivals label:has(:checked) { outline-color: var(--madder) }
 .rivals label:not(:has(:checked)) { background: none; box-shadow: none }
 .rivals label:has(:disabled) { cursor: not-allowed }
+
+.turns { display: flex; flex-wrap: wrap; align-items: center; gap: 0 0.5rem }

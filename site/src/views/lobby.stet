@@ -7,8 +7,11 @@ import ./portrait { Portrait }
 
 var names: List<Text> = [""]
 var chosen: List<Rival> = [:wren, :heron]
+var wants_turns = false
 
 live is_full = @names.size + @chosen.size >= most_seats
+live is_alone = @names.size + @chosen.size < 2
+live takes_turns = @wants_turns and not @is_alone
 
 table character(rival: Rival) -> Str {
   :wren   => "Pokes anywhere, and calls on a hunch."
@@ -22,7 +25,7 @@ fn invite(rival: Rival, is_invited: Bool) {
 }
 
 pub view Lobby() {
-  <form class="lobby" on.submit={session.new_game(seating(@names, @chosen))}>
+  <form class="lobby" on.submit={session.new_game(seating(@names, @chosen), @takes_turns)}>
     <h1>"Uncomb " <em>"the"</em> " Feather"</h1>
     <p class="pitch">
       "These feathers began as round drops of ink. Race your rivals to name the comb strokes "
@@ -33,6 +36,7 @@ pub view Lobby() {
     if @is_full {
       <p class="aside">"The table is full. It seats {most_seats}."</p>
     }
+    <TakeTurns/>
     <div class="row">
       <button class="primary">"Start a new game"</button>
       if session.can_resume {
@@ -42,6 +46,23 @@ pub view Lobby() {
       <button type="button" class="ghost" on.click={session.show_help(true)}>"How to play"</button>
     </div>
   </form>
+}
+
+view TakeTurns() {
+  <label class="turns">
+    <input
+      type="checkbox"
+      aria-label="Take turns to comb"
+      aria-describedby="turns"
+      checked={@takes_turns}
+      disabled={@is_alone}
+      on.change={@wants_turns = checked}
+    />
+    <strong>"Take turns to comb"</strong>
+    <span id="turns" class="aside">
+      if @is_alone { "It needs two or more seats." } else { "Set each other’s puzzles." }
+    </span>
+  </label>
 }
 
 view People() {

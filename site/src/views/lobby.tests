@@ -1,5 +1,10 @@
-import test_tabs { css, open_tab, wait }
-import ../helpers { drawn, open_game, rounds_won, sew_from_middle }
+import json
+import test_tabs { BrowserTab, css, open_tab, wait }
+import ../helpers {
+  call, drawn, headline, open_game, puzzle_of, resume_game, rounds_won, sew_from_middle,
+  taking_turns,
+}
+import ../rules/record { Record }
 
 with test_tabs
 
@@ -91,4 +96,41 @@ test "a game can be started, left and resumed in a browser that won't save it" {
     tab.click("Resume your game")
     expect tab.count(css(".thread")) == threads
   }
+}
+
+fn win_first_round(tab: BrowserTab) {
+  saved = json.decode<Record>(tab.stored(:local, "game") else panic("nothing is saved"))
+  begun = saved.replay() else panic("it was refused")
+  tab.set_frame_rate(1)
+  call(tab, begun.round.puzzle.secret.map(pass => pass.label()))
+  wait(10s)
+  tab.click("Next round")
+}
+
+test "taking turns to comb is off at first, and needs a second seat" {
+  set_time_limit(2m)
+  tab = open_tab("/")
+  (is_wanted, is_left_alone) = (each(false, true), each(false, true))
+  if is_wanted { tab.click("Take turns to comb") }
+  tab.click("Wren")
+  if is_left_alone { tab.click("Heron") }
+  is_on = is_wanted and not is_left_alone
+  expect tab.is_checked("Take turns to comb") == is_on
+  expect tab.is_disabled("Take turns to comb") == is_left_alone
+  tab.click("Start a new game")
+  win_first_round(tab)
+  expect tab.is_visible("Comber") == is_on and tab.is_visible("Your turn to comb") == is_on
+}
+
+test "the last win gives the comber's gain, and playing again still takes turns" {
+  set_time_limit(2m)
+  var saved = taking_turns(["Ada"], rivals: [:heron], won: 4)
+  saved.events.push(:played(:call(puzzle_of(:peacock).secret)))
+  tab = resume_game(saved)
+  expect tab.is_visible(
+    "Perfect circles! Ada won 20 points, and Heron gained 0 for combing in the last round."
+  )
+  tab.click("Play again")
+  win_first_round(tab)
+  expect headline(tab) == "Ada’s turn to comb"
 }
