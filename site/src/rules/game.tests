@@ -1,3 +1,7 @@
+import ../helpers { passes_of }
+import ./point { Point }
+import ./puzzle { undoes }
+
 test "scores carry over five rounds, and the first turn goes around the table" {
   var played = Game(7, 3)
   for number in 1..=5 {
@@ -27,4 +31,19 @@ test "the combers are the seats before those that go first, and only people are 
   }
 
   expect combers == ["-----", "-0101", "--120", "-0123"][seats - 1]
+}
+
+// No seed is known whose drops let two recipes undo one pattern, so this round is made by hand.
+test "a pattern that another recipe undoes too is refused, and the comber can try again" {
+  // This drop lies on a track that both pulls share, so they move it almost alike.
+  small = [Drop { center: Point { y: 1000 }, radius: 420, silks: [0] }]
+  [wide, close, fair] = ["Wide pull up", "Close pull up", "Close zigzag up"].map(
+    first => passes_of([first, "Wide pull left", "Wide zigzag up"])
+  ) else panic("three recipes")
+  dealt = Puzzle.checked(Level.kingfisher.rack(), small, fair) else panic("unfair")
+  var played = Game(9, 2, takes_turns: true, people: [0])
+  expect played.play(:call(played.round.puzzle.secret)) and played.next_round()
+  played = Game { ..played, round: Round(dealt, 2, 1, comber: 0) }
+  expect undoes(close, wide, small) and not played.set_pattern(wide) and played.is_combing
+  expect played.set_pattern(fair)
 }

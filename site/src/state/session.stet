@@ -13,7 +13,15 @@ import ../rules/rivals { Rival }
 import ../rules/round { Round }
 import ./rewind
 
-pub type Phase = lobby | practicing | looking_away | combing | choosing | calling | tangled(seat: Int, tangle: Tangle) | won
+pub type Phase =
+  | lobby
+  | practicing
+  | looking_away
+  | combing
+  | choosing
+  | calling
+  | tangled(seat: Int, tangle: Tangle)
+  | won
 
 const save_key = "game"
 
@@ -165,7 +173,10 @@ pub fn start_combing() {
 // Returns false if it's refused.
 pub fn set_pattern(recipe: List<Pass>) -> Bool {
   claim before Game.set_pattern(_, combed) { combed == recipe and is_up_to_date returned true }
-  claim before save(event) { event == :set_pattern(recipe) and Game.set_pattern returned true }
+  claim before save(event) {
+    event == :set_pattern(recipe) and Game.set_pattern returned true
+  }
+
   claim before settle() { save returned true }
 
   // `save` lets a tab repeat the move that it missed, which here would confirm a guess.

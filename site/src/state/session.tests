@@ -3,6 +3,7 @@ import random
 import test_tabs { BrowserTab, css, wait }
 import ../helpers {
   center, headline, lay, open_game, puzzle_of, resume_game, rounds_won, sew_from_middle,
+  taking_turns,
 }
 import ../rules/levels { Level }
 import ../rules/record { seating }
@@ -273,11 +274,15 @@ test "the page agrees with a score sheet, even if the players leave and come bac
   set_time_limit(3m)
   pause = Pause.all[each(0..3)]
   friends: List<Text> = ["Ada", "Bo", "Cy"]
-  tab = open_game(friends)
+  takes_turns = each(false, true)
+  tab = if takes_turns { resume_game(taking_turns(friends, won: 0)) } else { open_game(friends) }
   tab.set_frame_rate(1)
   var scores = [0, 0, 0], round_index = 0, turn = 0, threads = 0, authors = List<Text>()
-  for act in [Act.sew, :miss, :win, :miss, :miss, :sew, :sew, :win, :sew] {
-    var labels = puzzle_of(Level.all[round_index]).secret.map(pass => pass.label())
+  var comber: Int? = none, secret = puzzle_of(:fledgling).secret.map(pass => pass.label())
+  var acts: List<Act> = [:sew, :miss, :win, :miss, :miss, :sew, :sew, :win, :sew]
+  if takes_turns { acts.extend([:miss, :miss, :win, :sew, :sew]) }
+  for act in acts {
+    var labels = copy secret
     if act == :miss { labels.swap(0, 1) }
     if tab.count(css(".face-down")) > 0 { tab.click("Show {friends[turn]}’s recipe") }
     if act == :sew { sew_from_middle(tab, 1) } else { helpers.call(tab, labels) }
@@ -290,17 +295,30 @@ test "the page agrees with a score sheet, even if the players leave and come bac
     if act == :win {
       prize = max(4, 5 * labels.size - threads)
       scores[turn] += prize
-      expect tab.texts(css(".taker")).last() == "{friends[turn]} +{prize}"
+      expect tab.texts(css("strong.taker")).last() == "{friends[turn]} +{prize}"
       tab.click("Next round")
       round_index += 1
       turn = round_index % 3
       threads = 0
       authors.clear()
+      secret = puzzle_of(Level.all[round_index]).secret.map(pass => pass.label())
+      if takes_turns and round_index >= 2 {
+        comber = (turn + 2) % 3
+        secret.reverse()
+        tab.click("Start combing")
+        helpers.lay_all(tab, secret)
+        tab.click("Set this pattern")
+      }
     } else {
       if act == :sew { threads += 1 } else { scores[turn] -= 3 }
+      if comber is some(seat) {
+        scores[seat] += if act == :sew { 1 } else { 3 }
+      }
+
       if act == :miss and pause == :stay { tab.click("Back to the feathers") }
       authors.insert(0, friends[turn])
       turn = (turn + 1) % 3
+      if turn == comber { turn = (turn + 1) % 3 }
     }
 
     expect headline(tab) == "{friends[turn]}’s turn"

@@ -3,6 +3,7 @@ import ../helpers {
   adas_pattern, call, come_back, drawn, headline, lay, lay_all, puzzle_of, resume_game,
   sew_from_middle, shows_ink, taking_turns,
 }
+import ../rules/game { practice_drops }
 import ../rules/rivals { Rival }
 
 with test_tabs
@@ -183,4 +184,89 @@ test "each round's comber is marked among the scores" {
   (names, rivals, combers) = tables[each(0..3)]
   won = each(0..5)
   expect comber(resume_game(taking_turns(names, rivals: rivals, won: won))) == combers[won]
+}
+
+// All that can be read or heard, and how many elements there are apart from the ink.
+fn all_but_ink(tab: BrowserTab) -> (Text, Int) {
+  (tab.screen().lines()[1..].join("\n"), tab.count(css(":not(.satin *)")))
+}
+
+test "once a pattern is set, only its feathers tell it from another, even if a comb was running" {
+  set_time_limit(2m)
+  pages = [adas_pattern, dealt_pattern].map(recipe => {
+    tab = resume_game(taking_turns(["Ada", "Bo"]))
+    tab.click("Start combing")
+    lay_all(tab, recipe)
+    tab.click(recipe[0])
+    tab.hover(recipe[1])
+    wait(1s)
+    expect tab.count(css(".moving-comb")) > 0 and tab.count(css(".track")) > 0
+    tab.press_in("Set this pattern", "enter")
+
+    var seen = List<(Text, Int)>()
+    for _ in 0..2 {
+      expect shows_ink(tab, puzzle_of(:kingfisher).drops, recipe)
+      expect tab.count(css(".moving-comb, .track, .slot.comb, [aria-pressed=true]")) == 0
+      seen.push(all_but_ink(tab))
+      wait(500ms)
+    }
+
+    for button in ["Menu", "Practice combing", "Kingfisher", "Menu", "Resume your game"] {
+      tab.click(button)
+      seen.push(all_but_ink(tab))
+    }
+
+    come_back(tab)
+    seen.push(all_but_ink(tab))
+    tab.close()
+    seen
+  })
+
+  expect pages[0] == pages[1]
+}
+
+test "practice leaves an unfinished game and its storage as they were" {
+  set_time_limit(2m)
+  tab = open_combed()
+  sew_from_middle(tab, 1)
+  lay(tab, "Wide pull up", 2)
+  stored = tab.stored_keys(:local).map(key => tab.stored(:local, key))
+  for button in ["Menu", "Practice combing", "Peacock"] { tab.click(button) }
+
+  expect tab.count(css(".comb")) == 12 and tab.count(css(".slot")) == 4
+  expect not tab.is_visible("Set this pattern") and not tab.is_visible("Call it!")
+  lay_all(tab, ["Close pull down", "Fine wave down"])
+  wait(3s)
+  expect shows_ink(tab, practice_drops(), ["Close pull down", "Fine wave down"])
+  expect tab.texts(css(".draft .aside")) == ["The ink is combed up to the first empty slot."]
+  tab.click("Pass 1: Close pull down")
+  expect shows_ink(tab, practice_drops(), [])
+  tab.click("Fledgling")
+  expect tab.count(css(".comb")) == 8 and tab.count(css(".slot:not(.comb)")) == 2
+  expect tab.stored_keys(:local).map(key => tab.stored(:local, key)) == stored
+
+  for button in ["Wide pull down", "Menu", "Resume your game", "Show Bo’s recipe"] {
+    tab.click(button)
+  }
+
+  expect scores(tab) == [11, 0] and tab.texts(css(".clue")) == ["Pass 1: 15 mm left"]
+  expect tab.is_visible("Pass 2: Wide pull up") and tab.count(css(".track")) == 0
+}
+
+test "the tray fits a small phone, in practice and at the fullest table" {
+  set_time_limit(3m)
+  tab = resume_game(taking_turns(["Wilhelmina W", "Bartholomew", "Cy", "Di"], won: 3))
+  tab.resize(340, 640)
+  for button in ["Start combing", "Menu", "Practice combing"] {
+    tab.click(button)
+    expect not tab.overflows_horizontally(css("html"))
+    expect not tab.overflows_horizontally(css(".panel, .lobby"))
+  }
+}
+
+test "nothing that's pressed at random breaks a game with combers" {
+  set_time_limit(3m)
+  tab = resume_game(taking_turns(["Ada"], rivals: [:wren]))
+  lay_all(tab, adas_pattern)
+  tab.run_random_steps(50)
 }
