@@ -75,7 +75,10 @@ pub fn pick_up(pass: Pass) {
   @held = if @held == pass { none } else { some(pass) }
 }
 
-pub fn put_down() { @held = none }
+pub fn put_down() {
+  @held = none
+  @hovered = none
+}
 
 // This is for slots other than a recipe's.
 pub fn use_on(edit others: Slots, step: Int) { others.use(step, edit @held) }

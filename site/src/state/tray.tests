@@ -102,6 +102,14 @@ test "each round can be practiced with its own rack, slots and silks, and starts
   }
 }
 
+test "chalk doesn't linger when a change of round takes a comb from under the pointer" {
+  tab = open_practice()
+  tab.hover("Wide pull down")
+  expect tab.count(css(".track")) == 3
+  tab.press_in("Kingfisher", "enter")
+  expect tab.count(css(".track")) == 0
+}
+
 test "practice starts afresh, even in the middle of the menu's demonstration" {
   tab = open_practice()
   lay_all(tab, ["Wide pull down", "Wide pull right"])
