@@ -148,3 +148,21 @@ pub fn Round.points(self, seat: Int) -> Int {
   tangles = @log.count(entry => entry.seat == seat and entry.clue is :tangle(_))
   (if @winner == seat { @prize() } else { 0 }) - tangle_cost * tangles
 }
+
+// Points only change hands in a combed round, and none are made or lost.
+pub proof fn combed_round_adds_up(won: Round) {
+  require won.comber is not none and won.winner is not none
+  claim range_list(0, won.seats).sum(seat => won.points(seat)) == 5 * won.puzzle.secret.size
+
+  first_seats_add_up(won, won.seats)
+}
+
+proof fn first_seats_add_up(played: Round, seats: Int) {
+  require 0 <= seats <= played.seats
+  spec prize = if played.winner is some(seat) and seat < seats { played.prize() } else { 0 }
+  spec gain = if played.comber is some(seat) and seat < seats { played.losses() } else { 0 }
+  spec tangles = played.log.count(entry => entry.seat < seats and entry.clue is :tangle(_))
+  claim range_list(0, seats).sum(seat => played.points(seat)) == prize + gain - 3 * tangles
+
+  if seats > 0 { first_seats_add_up(played, seats - 1) }
+}
