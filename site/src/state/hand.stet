@@ -12,6 +12,7 @@ pub var spotlight: Int? = none
 // The comb that's been picked up from the rack, and the one that's under the pointer.
 pub var held: Pass? = none
 var hovered: Pass? = none
+var is_pointer_ignored = false
 
 // These are saved apart from the game, so that laying a comb can't write over a move.
 live kept = storage.slot("drafts", Drafts())
@@ -68,7 +69,17 @@ task forget_pointer {
 
 pub fn light(clue: Int?) { @spotlight = clue }
 
-pub fn hover(pass: Pass?) { @hovered = pass }
+pub fn hover(pass: Pass?) {
+  if not @is_pointer_ignored { @hovered = pass }
+}
+
+// This lasts until the pointer is next moved on a comb.
+pub fn ignore_pointer() { @is_pointer_ignored = true }
+
+pub fn move_on(pass: Pass) {
+  if @is_pointer_ignored { @hovered = pass }
+  @is_pointer_ignored = false
+}
 
 pub fn pick_up(pass: Pass) {
   @hovered = none

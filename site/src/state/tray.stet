@@ -57,5 +57,7 @@ pub fn set_pattern() {
   // What's set is the very recipe that the tray's ink is combed by.
   claim before session.set_pattern(recipe) { recipe == @combed_by }
 
+  // The pointer may be resting on one of the pattern's combs, and would chalk it on the next rack.
+  hand.ignore_pointer()
   if not session.set_pattern(@combed_by) { @refused = @combed_by }
 }

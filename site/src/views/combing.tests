@@ -225,6 +225,21 @@ test "once a pattern is set, only its feathers tell it from another, even if a c
   expect pages[0] == pages[1]
 }
 
+test "a pointer that the comber left on a comb chalks nothing until it's moved" {
+  set_time_limit(2m)
+  tab = resume_game(taking_turns(["Ada", "Bo"]))
+  tab.click("Start combing")
+  lay_all(tab, adas_pattern)
+  tab.hover("Wide pull left")
+  under_pointer = tab.bounding_box("Wide pull left")
+  tab.press_in("Set this pattern", "enter")
+  wait(1s)
+  expect tab.bounding_box("Wide pull left") == under_pointer
+  expect tab.count(css(".track")) == 0 and tab.is_focused(css(".prompt"))
+  tab.hover("Close pull up")
+  expect tab.count(css(".track")) == 7
+}
+
 test "practice leaves an unfinished game and its storage as they were" {
   set_time_limit(2m)
   tab = open_combed()

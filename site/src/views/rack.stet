@@ -42,6 +42,7 @@ pub view Rack(rack: List<Pass>) {
             aria-pressed={hand.held == pass}
             on.click={hand.pick_up(pass)}
             on.pointerenter={hand.hover(pass)}
+            on.pointermove={hand.move_on(pass)}
             on.pointerleave={hand.hover(none)}
           >
             <Swatch pass={pass}/>
