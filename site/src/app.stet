@@ -16,7 +16,14 @@ import ./views/sampler { Sampler }
 
 // Apart from replaying a saved game, no move goes around the claims in state/session.
 claim never uses Round.play except [session.sew, session.try_call, Record.replay]
-claim never uses session.save except [session.sew, session.try_call, session.next_round, session.set_pattern]
+
+claim never uses session.save except [
+  session.sew,
+  session.try_call,
+  session.next_round,
+  session.set_pattern,
+]
+
 claim never uses Game.set_pattern except [session.set_pattern, Record.replay]
 claim never uses session.set_pattern except [tray.set_pattern]
 claim never uses session.sew except [session.ask, session.play_for_rival]

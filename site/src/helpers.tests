@@ -76,7 +76,9 @@ pub fn call(tab: BrowserTab, recipe: [Text]) {
 
 pub fn passes_of(recipe: [Text]) -> List<Pass> {
   every_comb = Level.all.flat_map(level => level.rack())
-  recipe.map(label => every_comb.first_where(pass => pass.label() == label) else panic("no such comb"))
+  recipe.map(
+    label => every_comb.first_where(pass => pass.label() == label) else panic("no such comb")
+  )
 }
 
 // Whether the ink is at rest, and its first drop is the first of these, combed by just this recipe.

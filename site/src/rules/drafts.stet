@@ -36,13 +36,14 @@ pub fn Drafts.put(edit self, round: RoundId, seat: Int, laid: Laid) {
 
 // Whose the slots are. It's none if only rivals are solving.
 pub fn next_person(players: [Player], turn: Size, comber: Int?) -> Int? {
-  claim (result is none) == every seat in 0..players.size {
-    players[seat].rival is not none or comber == seat
-  }
+  claim (result is none)
+    == every seat in 0..players.size { players[seat].rival is not none or comber == seat }
 
   claim if result is some(seat) {
     players[seat].rival is none and comber != seat and every other in 0..players.size {
-      players[other].rival is not none or comber == other or (seat < turn, seat) <= (other < turn, other)
+      players[other].rival is not none
+        or comber == other
+        or (seat < turn, seat) <= (other < turn, other)
     }
   }
 

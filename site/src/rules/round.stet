@@ -159,6 +159,7 @@ pub proof fn combed_round_adds_up(won: Round) {
 
 proof fn first_seats_add_up(played: Round, seats: Int) {
   require 0 <= seats <= played.seats
+
   spec prize = if played.winner is some(seat) and seat < seats { played.prize() } else { 0 }
   spec gain = if played.comber is some(seat) and seat < seats { played.losses() } else { 0 }
   spec tangles = played.log.count(entry => entry.seat < seats and entry.clue is :tangle(_))

@@ -25,7 +25,9 @@ view Keepsake(level: Level) {
     if @finished is some(round) and round.winner is some(seat) {
       <strong class="taker seat-{seat}">"{session.player(seat).name} +{round.prize()}"</strong>
       if round.comber is some(comber) {
-        <span class="taker seat-{comber}">"{session.player(comber).name} +{round.points(comber)}"</span>
+        <span class="taker seat-{comber}">
+          "{session.player(comber).name} +{round.points(comber)}"
+        </span>
       }
     }
   </li>

@@ -90,7 +90,11 @@ view Choices() {
       "Back to the feathers"
     </button>
   } else if session.current.is_over() {
-    <button class="primary" autofocus on.click={session.new_game(session.players, session.current.takes_turns)}>
+    <button
+      class="primary"
+      autofocus
+      on.click={session.new_game(session.players, session.current.takes_turns)}
+    >
       "Play again"
     </button>
   } else if session.phase == :won {
