@@ -25,6 +25,7 @@ pub type Game {
   claim could_be_secret(@round.puzzle.secret, @round.puzzle.rack, @level.passes)
   // Only a game in which the seats take turns has combers.
   claim @round.comber == if @takes_turns { comber_of(@level, @round.seats) } else { none }
+  claim every method { @takes_turns == old @takes_turns and @people == old @people }
   // Only a person is waited for, and nobody sews or calls meanwhile.
   claim if @is_combing {
     @round.comber is some(seat)
