@@ -1,13 +1,21 @@
-.panel { display: grid; grid-template-columns: minmax(0, 1fr); gap: 0.7rem }
+.panel, .tray { display: grid; grid-template-columns: minmax(0, 1fr); gap: 0.7rem }
 
 header { display: flex; align-items: center }
 header div { flex: 1 }
 h1 { font-size: 1.8rem; font-weight: 500; font-style: italic; line-height: 1.15 }
 
-.rounds { display: flex; flex-wrap: wrap; gap: 0.4rem }
-.rounds h2 { width: 100% }
-.rounds button { flex: auto; padding-inline: 0.4rem }
-.rounds [aria-pressed="true"] { color: var(--ink); background: var(--chalk); border-color: var(--ink) }
+.rounds { flex-wrap: wrap; gap: 0.3rem; margin: 0; border: none; box-shadow: none }
+
+.rounds :global([role="tab"]) {
+  flex: auto;
+  padding-inline: 0.2rem;
+  border-radius: var(--radius);
+  box-shadow: none;
+  font-size: clamp(0.68rem, 3.3vw, 1rem);
+}
+
+.rounds :global([aria-selected="true"]) { background: var(--chalk); border-color: var(--ink) }
+.tray { margin: 0; padding: 0 }
 
 .seats { display: flex; gap: 0.4rem; margin: 0; padding: 0 }
 

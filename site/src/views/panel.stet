@@ -1,4 +1,5 @@
 // Everything beside the hoop during a game or practice.
+import widgets/tabs
 import ../rules/levels { Level }
 import ../state/hand
 import ../state/session
@@ -35,15 +36,17 @@ pub view Panel() {
 pub view PracticePanel() {
   <div class="panel">
     <Heading title="Practice combing">"Nothing here is scored or saved."</Heading>
-    <div class="patch rounds" role="group" aria-labelledby="rounds">
-      <h2 id="rounds">"Use the rack and silks of"</h2>
-      for level in Level.all {
-        <button aria-pressed={tray.level == level} on.click={tray.practice_with(level)}>
-          {level.title}
-        </button>
-      }
-    </div>
-    <Tray/>
+    <tabs.Tabs
+      id="rounds"
+      class="rounds"
+      aria-label="The round to practice"
+      items={Level.all}
+      selected={tray.level}
+      on.select={tray.practice_with(value)}
+    >
+      view label(level) { {level.title} }
+    </tabs.Tabs>
+    <tabs.Panel id="rounds" class="tray"><Tray/></tabs.Panel>
   </div>
 }
 
