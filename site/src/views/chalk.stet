@@ -4,6 +4,7 @@ import ../picture/tracks { teeth, track }
 import ../rules/clues { Thread, trail }
 import ../rules/combs { Pass }
 import ./frame { extent }
+import ../rules/marks { dot_radius }
 import ../rules/point { Point }
 
 const yellow: Literal = "#ffe45e"
@@ -54,7 +55,7 @@ pub view ChalkDots(pass: Pass, threads: List<Thread>) {
   <g fill="#ff3d2e">
     for index, start in starts(pass, threads) key index {
       end = pass.forward(start)
-      <circle class="middle" cx={end.x} cy={end.y} r="66"/>
+      <circle class="middle" cx={end.x} cy={end.y} r={dot_radius}/>
     }
   </g>
 }
