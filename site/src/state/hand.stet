@@ -1,7 +1,9 @@
 // What the person at the screen is looking at and trying out. None of it is a move.
 import storage
+import ../rules/clues { Clue }
 import ../rules/combs { Pass }
 import ../rules/drafts { Drafts, Laid, RoundId, complete, first_uncrossed, next_person }
+import ../rules/marks { Mark }
 import ../rules/round { Round }
 import ../rules/slots { Slots }
 import ./session
@@ -66,6 +68,9 @@ task forget_pointer {
   @hovered = none
   @spotlight = none
 }
+
+// A recipe that lies face down marks nothing, since its marks would give it away.
+pub fn mark(clue: Clue) -> Mark? { marks.mark(clue, try @draft) }
 
 pub fn light(clue: Int?) { @spotlight = clue }
 

@@ -1,5 +1,5 @@
-// The round's clues in words, newest first.
-import ../rules/clues { Tangle, Thread }
+// The round's clues in words, newest first, and whether the recipe in the slots fits each.
+import ../rules/clues { Clue, Tangle, Thread }
 import ../state/hand
 import ../state/session
 import ../words
@@ -33,6 +33,7 @@ view ThreadLine(thread: Thread, index: Int) {
   <span
     class="clue"
     tabindex="0"
+    aria-describedby="mark-{index}"
     on.pointerenter={hand.light(index)}
     on.pointerleave={hand.light(none)}
     on.focus={hand.light(index)}
@@ -40,13 +41,21 @@ view ThreadLine(thread: Thread, index: Int) {
   >
     "Pass {thread.step + 1}: {words.journey(thread.path)}"
   </span>
+  <ClueMark clue={:thread(thread)} index={index}/>
 }
 
 view TangleLine(tangle: Tangle, index: Int) {
   live called = tangle.call.map(pass => pass.label().lower_ascii()).join(", ")
 
   <span class="clue">"Called {@called}. {words.snag(tangle)}"</span>
+  <ClueMark clue={:tangle(tangle)} index={index}/>
   if session.phase is :choosing | :tangled(_, _) {
     <button class="link" on.click={session.look_at_tangle(index)}>"Look again"</button>
   }
+}
+
+view ClueMark(clue: Clue, index: Int) {
+  live mark = hand.mark(clue)
+
+  <span id="mark-{index}" class="mark" class.misfit={@mark == :misfit}>{@mark?.label else ""}</span>
 }
