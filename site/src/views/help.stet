@@ -22,6 +22,13 @@ pub view Help() {
         "where it would have taken each thread’s speck. It fits if the arrow’s point is on the "
         "red dot. Ink goes furthest under a tooth."
       </dd>
+      <dt>"Check"</dt>
+      <dd>
+        "As you lay combs, each clue is marked “Fits” or “Doesn’t fit”. A thread checks its own "
+        "pass, as chalk does. A tangle checks that you kept the combs that lifted, and changed the "
+        "one that snagged. A clue has no mark until your slots say enough. Marks are only advice: "
+        "a wrong comb can fit too, and you can call a recipe that doesn’t fit."
+      </dd>
       <dt>"Call"</dt>
       <dd>
         "Lay a comb in each slot, and call it. If the circles come back, you win the round. If "

@@ -208,3 +208,10 @@ test "on a small phone, a mark stays whole and leaves its clue room to be read" 
     expect mark.x + mark.width <= 340.0 and mark.height < 30.0
   }
 }
+
+test "the rules explain the marks, and warn that a wrong comb can fit" {
+  tab = open_game(["Ada"])
+  tab.click("How to play")
+  expect tab.has_text(css(".help"), "each clue is marked “Fits” or “Doesn’t fit”")
+  expect tab.has_text(css(".help"), "a wrong comb can fit too")
+}
