@@ -111,6 +111,29 @@ pub proof fn pass_moves_as_named(pass: Pass, speck: Point) {
   claim if pass.motion != :wave { aside == 0 }
 }
 
+// Even a wave never carries a speck further aside than along its way.
+pub proof fn pass_runs_its_way(pass: Pass, speck: Point) {
+  spec end = pass.forward(speck)
+  spec wide = (end.x - speck.x).abs()
+  spec tall = (end.y - speck.y).abs()
+  claim if pass.heading.is_vertical { tall >= wide } else { wide >= tall }
+
+  spec berth = pass.berth_of(speck)
+  sway_is_gentle(pass, berth.along, berth.along + pass.carry(berth.lane))
+  sway_is_gentle(pass, berth.along + pass.carry(berth.lane), berth.along)
+}
+
+// A comb swings aside by at most 1 for each 1 that it goes ahead.
+proof fn sway_is_gentle(pass: Pass, from: Int, to: Int) {
+  decreases max(0, to - from)
+  claim if from <= to { (pass.sway(to) - pass.sway(from)).abs() <= to - from }
+
+  if from < to {
+    sway_is_gentle(pass, from, to - 1)
+    prove (pass.sway(to) - pass.sway(to - 1)).abs() <= 1
+  }
+}
+
 // Where a speck ends up after each of a recipe's passes in turn.
 pub fn comb(recipe: [Pass], speck: Point) -> Point {
   last = recipe.last() else return speck

@@ -1,6 +1,8 @@
 // Whether a recipe fits a clue. It's handed only the clue and the slots, and never the secret.
 import ./clues { Clue, Tangle, Thread }
+import ./combs { Pass, pass_runs_its_way }
 import ./drafts { Laid }
+import ./round { Round }
 
 // The red dot in the middle of a chalk ring.
 pub const dot_radius = 66
@@ -12,6 +14,19 @@ pub table Mark | label: Str {
 
 // Returns none if it takes more combs to tell.
 pub fn mark(clue: Clue, laid: Laid) -> Mark? {
+  claim if clue is :thread(thread) {
+    if laid.get(thread.step) is some(pass) {
+      result == if ends_on_dot(thread, pass) { Mark.fits } else { Mark.misfit }
+    } else {
+      result is none
+    }
+  }
+
+  claim if clue is :tangle(tangle) and 0 <= tangle.lifted < tangle.call.size {
+    (result == :misfit) == goes_against(tangle, laid)
+      and (result == :fits) == (not goes_against(tangle, laid) and covers(tangle, laid))
+  }
+
   match clue {
     :thread(thread) => mark_thread(thread, laid)
     :tangle(tangle) => mark_tangle(tangle, laid)
@@ -28,6 +43,11 @@ fn mark_tangle(tangle: Tangle, laid: Laid) -> Mark? {
   snagged = tangle.call.size - 1 - tangle.lifted
   var is_filled = true
   for step in snagged..tangle.call.size {
+    invariant is_filled == every earlier in snagged..step { laid.has(earlier) }
+    invariant every earlier in snagged..step {
+      if laid.get(earlier) is some(kept) { (kept == tangle.call[earlier]) == (earlier > snagged) }
+    }
+
     pass = laid.get(step) else {
       is_filled = false
       continue
@@ -38,4 +58,52 @@ fn mark_tangle(tangle: Tangle, laid: Laid) -> Mark? {
   }
 
   if is_filled { :fits } else { none }
+}
+
+// The chalk's test. A millimeter is 100.
+spec fn ends_on_dot(thread: Thread, pass: Pass) -> Bool {
+  (start, end) = (thread.start(), thread.end())
+  (wide, tall) = ((end.x - start.x).abs(), (end.y - start.y).abs())
+  (dx, dy) = (pass.forward(start).x - end.x, pass.forward(start).y - end.y)
+  runs_its_way = if pass.heading is :down | :up { tall >= wide } else { wide >= tall }
+  runs_its_way and dx * dx + dy * dy <= 66 * 66
+}
+
+spec fn goes_against(tangle: Tangle, laid: Laid) -> Bool {
+  first_lifted = tangle.call.size - tangle.lifted
+  laid.get(first_lifted - 1) == tangle.call[first_lifted - 1]
+    or any step in first_lifted..tangle.call.size {
+      laid.get(step) is some(pass) and pass != tangle.call[step]
+    }
+}
+
+spec fn covers(tangle: Tangle, laid: Laid) -> Bool {
+  every step in tangle.call.size - tangle.lifted - 1..tangle.call.size { laid.has(step) }
+}
+
+// Nobody is put off a recipe that's right as far as it goes, and the whole secret fits every clue.
+pub proof fn right_combs_fit(played: Round, index: Int, laid: Laid) {
+  require 0 <= index < played.log.size
+  require every step, pass in played.puzzle.secret {
+    laid.get(step) is none or laid.get(step) == pass
+  }
+
+  spec clue = played.log[index].clue
+  spec secret = played.puzzle.secret
+  claim mark(clue, laid) != :misfit
+  claim if every step in 0..secret.size { laid.has(step) } { mark(clue, laid) == :fits }
+
+  if clue is :thread(thread) and laid.has(thread.step) {
+    right_comb_fits_thread(thread, secret, laid)
+  }
+}
+
+// The right comb fits its thread, whatever is in the other slots.
+pub proof fn right_comb_fits_thread(thread: Thread, secret: [Pass], laid: Laid) {
+  require Clue.thread(thread).is_true_of(secret) and laid.get(thread.step) == secret[thread.step]
+  claim mark(:thread(thread), laid) == :fits
+
+  prove thread.end() == secret[thread.step].forward(thread.start())
+
+  pass_runs_its_way(secret[thread.step], thread.start())
 }

@@ -32,6 +32,9 @@ pub type Round {
   claim @winner is none or @winner == @turn
   // Everything that the table has been shown is true of the secret.
   claim every entry in @log { entry.clue.is_true_of(@puzzle.secret) }
+  claim every entry in @log {
+    if entry.clue is :tangle(tangle) { tangle.call.size == @puzzle.secret.size }
+  }
   // Nothing changes the puzzle or the table, or takes back or rewrites a clue.
   claim every method {
     identical(@puzzle, old @puzzle) and @seats == old @seats and @log.starts_with(old @log)
