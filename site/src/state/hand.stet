@@ -69,8 +69,15 @@ task forget_pointer {
   @spotlight = none
 }
 
-// A recipe that lies face down marks nothing, since its marks would give it away.
-pub fn mark(clue: Clue) -> Mark? { marks.mark(clue, try @draft) }
+pub fn mark(clue: Clue) -> Mark? {
+  // Neither the secret nor the comb in the hand has any say.
+  claim if @draft is some(laid) { result == marks.mark(clue, laid) }
+
+  // Marks would give away a recipe that lies face down.
+  claim if @draft is none { result is none }
+
+  marks.mark(clue, try @draft)
+}
 
 pub fn light(clue: Int?) { @spotlight = clue }
 

@@ -161,6 +161,26 @@ test "in a combed round, marks go by the pattern that was set" {
   expect marks_for(tab, ["Close zigzag left", "Close pull up"]) == [fits, misfit]
 }
 
+test "two secrets that give the same clues give the same marks" {
+  set_time_limit(2m)
+  patterns: List<List<Text>> = [
+    adas_pattern,
+    ["Wide zigzag left", "Close pull up", "Wide pull left"],
+  ]
+  var saved = taking_turns(["Ada", "Bo"])
+  saved.events.extend([
+    :set_pattern(passes_of(patterns[each(0, 1)])),
+    :played(:ask(Point {}, 2)),
+    :played(:call(passes_of(["Close pull left", "Wide zigzag up", "Wide pull left"]))),
+  ])
+
+  tab = resume_game(saved)
+  for recipe in patterns {
+    lay_all(tab, recipe)
+    expect marks(tab) == [fits, fits]
+  }
+}
+
 test "among friends, the marks change hands with the slots, and wait for a recipe to be shown" {
   set_time_limit(2m)
   tab = open_game(["Ada", "Bo"], events: [:played(:ask(Point {}, 0))])
