@@ -60,3 +60,65 @@ All but the last of these used the built page in Chromium. No real phone or scre
   on its side, dark mode, and threads from the rim.
 - Round 5 with up to 600 threads from one spot. A resume took 0.3 s with none, and 2.8 s with 600.
 - 846 patterns, on the six deals of 3,000 that show the fewest whole drops. None had a second answer.
+
+## 2027-01-08, at 8e554e9
+
+This looked where the review above didn't: at the picture, touch screens and browser settings. One
+small bug was found. The code hasn't changed, so the bug above is still open, and is the worse one.
+
+### Bug: a clue's line that's tapped or focused can fail to bring its thread to the front
+
+**Input.** Ada alone, seed 9, round 5, on a touch screen of 390 by 844. Sew passes 1, 2 and 3 from the
+middle of the hoop. Pass 3's arrowhead lies over pass 2's.
+
+1. Tap "Pass 2: 25 mm down, swaying". Its thread comes to the front, and the others fade.
+2. Scroll a little, with the finger starting on any thread's words. The thread goes back.
+3. Tap pass 2's line again.
+
+**The right answer.** Pass 2's thread comes to the front. README.md says "Point at a clue's line, or
+focus it, to bring its thread in front of the others", and that's the only way to see a covered
+arrowhead.
+
+**What it did.** The line was highlighted and had the focus, but its thread stayed behind, and the
+others didn't fade. More taps didn't help, until another line had been tapped. Just tapping the line
+twice does the same, with no scrolling. Nothing is lost or scored wrongly.
+
+It also fails without a touch screen, at 1280 by 900:
+
+- Tab to pass 2's line, and move the mouse across pass 3's line to the hoop. Pass 2's line still has
+  the focus, but its thread has gone back. Clicking the line and then moving off it does the same.
+- Point at the name or the mark on pass 2's line. The line is highlighted, but no thread comes forward.
+
+### For the owner to decide
+
+- **Should a phone scroll to a call's result?** Ada and Bo, seed 9, round 5, at 390 by 664. Scroll just
+  far enough to lay the right recipe, and call it. "Ada won the game, with 45 points." and the scores
+  are wholly behind the hoop until you scroll up. "Play again" is in sight, and replaces the game.
+  A round's win and a tangle can be hidden too. How much is hidden depends on the size and the scroll.
+- **Should the picture make room for chalk rings?** It shrinks for threads, but not for their rings.
+  Seed 9, round 2, at 1280 by 900: sew pass 3 from 28 mm right of the middle and 95 mm up, and hold
+  close pull up. Its ring is off the top of the window. A ring that fits always has room.
+- **Should a screen reader be told of a rival's thread?** With Ada and Heron, the only live text after
+  Heron sews is "Ada’s turn" and its prompt. The thread has to be looked for in the list.
+- **Should high contrast be supported?** With dark forced colors, the held comb's name is white on
+  pale yellow, and can hardly be read.
+
+### What was tried
+
+All but the last of these used the built page in Chromium. Touch and forced colors were emulated, and
+no real phone or screen reader was tried.
+
+- The ink's bands against a separately written model, at 600 spots a picture, in all five rounds of
+  seed 9 and a set pattern of four fine combs. Patterns agreed at 98% of spots or more. Tangles agreed
+  at 97% or more, except 90% in round 5, where the bands are thinnest. Every win gave true circles.
+- 24 taps, many at the rim of a shrunken picture. Each needle was within 0.5 mm of the tap, and each
+  thread ended within 0.05 mm of the model's.
+- A tangle of eight combs, all of them fine. The call took 9 s, or 13 s on a processor slowed fourfold.
+- Storage that's blocked outright, a failed save of only the game or only a recipe, and saving again
+  once there's room. In one tab, nothing was lost.
+- Double presses at 12 window sizes, where the first press puts "Call it!", "Start combing" or a slot
+  under the pointer. The second press was always dropped.
+- Hiding the tab during a call, closing the rules by Escape or the backdrop on a rival's turn, names
+  with quotes and backslashes, and removing a friend in the middle of typing Japanese.
+- Each rival alone against a comber, on 40 deals of each round. All 600 rounds were finished, and the
+  longest took Wren 51 clues.
