@@ -74,6 +74,31 @@ pub fn call(tab: BrowserTab, recipe: [Text]) {
   tab.click("Call it!")
 }
 
+// The heading, and what a screen reader finds in each slot.
+pub fn slots(tab: BrowserTab) -> Text {
+  names =
+    List.filled_by(tab.count(css(".slot")), step => tab.name_of(css(".slot:nth-child({step + 1})")))
+  combs = names.filter_map(name => name.cut_text(": ").1).join(", ")
+  "{tab.texts(css(".draft h2")).join("")}: {combs}"
+}
+
+// Turns up a recipe that has to be face down.
+pub fn turned_up(tab: BrowserTab, name: Str) -> Text {
+  expect tab.count(css(".slot")) == 0 and tab.is_disabled("Call it!")
+  tab.click("Show {name}’s recipe")
+  slots(tab)
+}
+
+pub fn second_tab() -> BrowserTab {
+  tab = open_tab("/")
+  tab.click("Resume your game")
+  tab
+}
+
+pub fn stored_game(tab: BrowserTab) -> Record {
+  json.decode<Record>(tab.stored(:local, "game") else panic("nothing is saved"))
+}
+
 pub fn passes_of(recipe: [Text]) -> List<Pass> {
   every_comb = Level.all.flat_map(level => level.rack())
   recipe.map(

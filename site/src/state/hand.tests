@@ -1,29 +1,10 @@
 import random
-import test_tabs { BrowserTab, css, open_tab, wait }
-import ../helpers { call, come_back, headline, lay, open_game, sew_from_middle }
+import test_tabs { BrowserTab, css, wait }
+import ../helpers {
+  call, come_back, headline, lay, open_game, second_tab, sew_from_middle, slots, turned_up,
+}
 
 with test_tabs
-
-// The heading, and what a screen reader finds in each slot.
-fn slots(tab: BrowserTab) -> Text {
-  names =
-    List.filled_by(tab.count(css(".slot")), step => tab.name_of(css(".slot:nth-child({step + 1})")))
-  combs = names.filter_map(name => name.cut_text(": ").1).join(", ")
-  "{tab.texts(css(".draft h2")).join("")}: {combs}"
-}
-
-// Turns up a recipe that has to be face down.
-fn turned_up(tab: BrowserTab, name: Str) -> Text {
-  expect tab.count(css(".slot")) == 0 and tab.is_disabled("Call it!")
-  tab.click("Show {name}’s recipe")
-  slots(tab)
-}
-
-fn second_tab() -> BrowserTab {
-  tab = open_tab("/")
-  tab.click("Resume your game")
-  tab
-}
 
 test "friends each keep their own recipe, through turns and a reload, until the round ends" {
   tab = open_game(["Ada", "Bo"])

@@ -3,7 +3,7 @@ import random
 import test_tabs { BrowserTab, css, wait }
 import ../helpers {
   center, headline, lay, open_game, puzzle_of, resume_game, rounds_won, sew_from_middle,
-  taking_turns,
+  stored_game, taking_turns,
 }
 import ../rules/levels { Level }
 import ../rules/record { seating }
@@ -234,10 +234,6 @@ test "however two tabs and their rivals take turns, the saved game only grows" {
 
   // Refusing every move wouldn't do.
   expect kept.events.has(:next_round)
-}
-
-fn stored_game(tab: BrowserTab) -> Record {
-  json.decode<Record>(tab.stored(:local, "game") else panic("nothing is saved"))
 }
 
 test "someone who only dawdles sees the rivals play a whole game out" {
