@@ -1,3 +1,4 @@
+import random
 import test_tabs { BrowserTab, css, open_tab, wait }
 import ../helpers {
   call, come_back, lay, open_game, puzzle_of, second_tab, sew_from_middle, slots, stored_game,
@@ -109,4 +110,102 @@ test "a tab whose comb wasn't saved resumes with the recipes of another that has
   expect turned_up(failed, "Bo") == "Bo’s recipe: empty, Close pull right"
   sew_from_middle(failed, 1)
   expect slots(failed) == "Ada’s recipe: empty, empty"
+}
+
+const friends: List<Text> = ["Marbler 1", "Marbler 2"]
+
+// A game's first round, by the rules in README.md. `version` counts the browser's saved games and
+// moves. `passes` are the threads' numbers, and `combs` are in each friend's first slot.
+data Known {
+  version: Int = 0,
+  game: Int = 0,
+  passes: List<Text> = [],
+  combs: Map<Int, Text> = Map(),
+}
+
+// A tab's `combs` are only those that it couldn't save.
+fn save_combs(edit own: Known, edit saved: Known, edit other: Known) {
+  for seat, comb in own.combs {
+    saved.combs[seat] = comb
+    if other.game == own.game { _ = other.combs.swap_remove(seat) }
+  }
+
+  own.combs = Map()
+}
+
+fn save_game(edit own: Known, edit saved: Known, edit other: Known) {
+  own.version = saved.version + 1
+  saved = Known { ..own, combs: if own.game == saved.game { saved.combs } else { Map() } }
+  save_combs(edit own, edit saved, edit other)
+}
+
+fn start_for_friends(tab: BrowserTab) {
+  tab.click("Menu")
+  if tab.is_checked("Wren") {
+    for button in ["Wren", "Heron", "Add a friend"] { tab.click(button) }
+  }
+
+  tab.click("Start a new game")
+}
+
+type Act = sew | lay | resume | reload | begin
+
+test "whichever saves fail, two tabs show and keep just what they should" {
+  set_time_limit(3m)
+  var rng = random.new(each(0..6))
+  acts: List<Act> = [:sew, :sew, :sew, :lay, :lay, :lay, :lay, :resume, :resume, :reload, :begin]
+  rack = Level.fledgling.rack()
+  var tabs = [open_game(friends), second_tab()], which = 0, laid = 0
+  var own = Known {}, other = Known {}, saved = Known {}
+  for step in 1..=50 {
+    if rng.chance(0.35) {
+      which = 1 - which
+      other = replace(edit own, other)
+    }
+
+    (tab, act, is_full) = (tabs[which], acts[rng.below(acts.size)], rng.chance(0.4))
+    is_behind = own.version != saved.version
+    if act == :reload or (is_behind and act != :lay) { own = Known { ..saved, combs: Map() } }
+    tab.set_storage_full(is_full)
+    match act {
+      :sew => {
+        // The tabs sew different passes, so neither repeats a move that it missed.
+        sew_from_middle(tab, which + 1)
+        expect tab.is_visible("Resume your game") == is_behind
+        if is_behind { tab.click("Resume your game") } else { own.passes.push("{which + 1}") }
+        if not is_behind and not is_full { save_game(edit own, edit saved, edit other) }
+      }
+      :lay => {
+        laid += 1
+        comb = rack[laid % rack.size].label()
+        lay(tab, comb, 1)
+        if not is_behind {
+          own.combs[own.passes.size % 2] = comb
+          if not is_full and own.game == saved.game { save_combs(edit own, edit saved, edit other) }
+        }
+      }
+      :resume => resume_from_menu(tab)
+      :reload => come_back(tab)
+      :begin => {
+        start_for_friends(tab)
+        expect tab.is_visible("Replace it") == not own.passes.is_empty()
+        if not own.passes.is_empty() { tab.click("Replace it") }
+        own = Known { version: own.version, game: step }
+        if not is_full { save_game(edit own, edit saved, edit other) }
+      }
+    }
+
+    tab.set_storage_full(false)
+    expect stored_game(tab).events.size == saved.passes.size
+    if act != :lay { expect_shown(tab, own, saved) }
+  }
+}
+
+fn expect_shown(tab: BrowserTab, own: Known, saved: Known) {
+  seat = own.passes.size % 2
+  kept = if own.game == saved.game { saved.combs.get(seat) } else { none }
+  comb = own.combs.get(seat) else (kept else "empty")
+  shown = if comb == "empty" { slots(tab) } else { turned_up(tab, friends[seat]) }
+  expect shown == "{friends[seat]}’s recipe: {comb}, empty"
+  expect tab.texts(css(".number text")) == own.passes
 }
