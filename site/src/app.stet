@@ -5,6 +5,7 @@ import ./rules/game { Game }
 import ./rules/record { Record }
 import ./rules/round { Round }
 import ./state/hand
+import ./state/saves
 import ./state/session
 import ./state/tray
 import ./views/combing { BareHoop, TrayHoop }
@@ -32,12 +33,13 @@ claim never uses session.sew except [session.ask, session.play_for_rival]
 claim never uses session.try_call except [session.call, session.play_for_rival, session.leave]
 
 // Only a new game, a move or a changed recipe writes to the browser's storage.
-claim never uses Storage.set except [session.replace_game, session.save, hand.keep]
+claim never uses Storage.set except [session.replace_game, session.save, saves.keep_recipe]
+claim never uses saves.keep_game except [session.replace_game, session.save]
 claim never uses session.replace_game except [session.start]
-claim never uses hand.keep except [hand.use_slot]
+claim never uses saves.keep_recipe except [hand.use_slot]
 
 // A tab that has fallen behind saves no recipe.
-claim before hand.keep(_, _, _) { session.is_up_to_date returned true }
+claim before saves.keep_recipe(_, _, _) { session.is_up_to_date returned true }
 
 // A new game doesn't replace an unfinished one unless the player agrees.
 claim before session.start(_, _) {

@@ -2,7 +2,7 @@
 import json { Json }
 import ./combs { Pass }
 import ./levels { could_be_secret }
-import ./record { Player }
+import ./record { Player, Record }
 
 // The comb in each slot that has one, by step.
 pub type Laid = Map<Int, Pass>
@@ -10,11 +10,19 @@ pub type Laid = Map<Int, Pass>
 // One round of one game.
 pub data RoundId is Json { seed: Int, luck: Int, players: List<Player>, level: Int }
 
+// The round that a game has reached.
+pub fn round_of(game: Record) -> RoundId {
+  level = game.events.count(event => event == :next_round)
+  RoundId { seed: game.seed, luck: game.luck, players: game.players, level }
+}
+
 // Each person's recipe, by seat, for the round in which a comb was last laid.
 pub type Drafts { round: RoundId? = none, by_seat: Map<Int, Laid> = Map() }
 pub Drafts is Json
 
 pub fn Drafts.new() -> Drafts { Drafts {} }
+
+pub fn Drafts.is_for(self, round: RoundId) -> Bool { @round == round }
 
 pub fn Drafts.get(self, round: RoundId, seat: Int) -> Laid {
   if @round == round { @by_seat.get(seat) else Map() } else { Map() }

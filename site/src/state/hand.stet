@@ -1,11 +1,11 @@
 // What the person at the screen is looking at and trying out. None of it is a move.
-import storage
 import ../rules/clues { Clue }
 import ../rules/combs { Pass }
-import ../rules/drafts { Drafts, Laid, RoundId, complete, first_uncrossed, next_person }
+import ../rules/drafts { Laid, complete, first_uncrossed, next_person }
 import ../rules/marks { Mark }
 import ../rules/round { Round }
 import ../rules/slots { Slots }
+import ./saves
 import ./session
 
 // The place in the round's log of the clue that the pointer or the focus is on.
@@ -15,9 +15,6 @@ pub var spotlight: Int? = none
 pub var held: Pass? = none
 var hovered: Pass? = none
 var is_pointer_ignored = false
-
-// These are saved apart from the game, so that laying a comb can't write over a move.
-live kept = storage.slot("drafts", Drafts())
 
 var on_table = Slots(Map(), false)
 
@@ -48,9 +45,8 @@ task set_out {
   run while session.is_in_play
   restart on session.round_id, @owner
 
-  @kept.read_again()
   var laid: Laid = if @owner is some(seat) {
-    @kept.value.get(session.round_id, seat)
+    saves.latest_drafts(session.round_id).get(session.round_id, seat)
   } else {
     Map()
   }
@@ -116,14 +112,12 @@ pub fn show_recipe() {
 
 pub fn use_slot(step: Int) {
   claim never uses Round.play
-  claim never uses Storage.set except [keep]
+  claim never uses Storage.set except [saves.keep_recipe]
 
   seat = @owner else return
   earlier = @draft
   @on_table.use(step, edit @held)
   if @draft is some(laid) and laid != earlier and session.is_up_to_date() {
-    keep(session.round_id, seat, laid)
+    saves.keep_recipe(session.round_id, seat, laid)
   }
 }
-
-fn keep(round: RoundId, seat: Int, laid: Laid) { @kept.change(it => it.put(round, seat, laid)) }

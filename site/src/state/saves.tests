@@ -1,5 +1,5 @@
 import random
-import test_tabs { BrowserTab, css, open_tab, wait }
+import test_tabs { BrowserTab, css, open_tab, role, wait }
 import ../helpers {
   call, come_back, lay, open_game, puzzle_of, second_tab, sew_from_middle, slots, stored_game,
   turned_up,
@@ -110,6 +110,62 @@ test "a tab whose comb wasn't saved resumes with the recipes of another that has
   expect turned_up(failed, "Bo") == "Bo’s recipe: empty, Close pull right"
   sew_from_middle(failed, 1)
   expect slots(failed) == "Ada’s recipe: empty, empty"
+}
+
+test "a tab's unsaved moves are given up even if another tab made the first of them too" {
+  failed = open_game(["Ada"])
+  while_full(failed, () => for pass in [1, 2] { sew_from_middle(failed, pass) })
+  sew_from_middle(second_tab(), 1)
+  sew_from_middle(failed, 1)
+  expect failed.is_visible(refusal)
+  failed.click("Resume your game")
+  sew_from_middle(failed, 1)
+  expect failed.texts(css(".number text")) == ["1", "1"] and stored_game(failed).events.size == 2
+}
+
+test "clearing the storage to make room loses no move or recipe, and the warning then goes" {
+  tab = open_game(["Ada", "Bo"])
+  lay(tab, "Wide pull down", 1)
+  while_full(tab, () => {
+    sew_from_middle(tab, 1)
+    lay(tab, "Close pull right", 2)
+  })
+
+  expect tab.count(role(:alert)) == 1
+  for key in ["game", "drafts"] { tab.store(:local, key, none) }
+  sew_from_middle(tab, 1)
+  expect tab.count(role(:alert)) == 0
+  come_back(tab)
+  expect turned_up(tab, "Ada") == "Ada’s recipe: Wide pull down, empty"
+  sew_from_middle(tab, 1)
+  expect turned_up(tab, "Bo") == "Bo’s recipe: empty, Close pull right"
+}
+
+test "a comb that's laid in an unsaved round waits for it, and spares the saved round's recipes" {
+  set_time_limit(2m)
+  failed = open_game(["Ada"])
+  while_full(failed, () => win_round(failed, :fledgling))
+  other = second_tab()
+  lay(other, "Close pull right", 2)
+  lay(failed, "Close pull up", 1)
+  is_overtaken = each(true, false)
+  sew_from_middle(if is_overtaken { other } else { failed }, 1)
+  come_back(other)
+  expect slots(other)
+    == if is_overtaken {
+      "Your recipe: empty, Close pull right"
+    } else {
+      "Your recipe: Close pull up, empty, empty"
+    }
+}
+
+test "a recipe that couldn't be saved doesn't replace a later one from another tab" {
+  failed = open_game(["Ada"])
+  while_full(failed, () => lay(failed, "Wide pull down", 1))
+  lay(second_tab(), "Close pull right", 2)
+  sew_from_middle(failed, 1)
+  come_back(failed)
+  expect slots(failed) == "Your recipe: empty, Close pull right"
 }
 
 const friends: List<Text> = ["Marbler 1", "Marbler 2"]

@@ -1,17 +1,16 @@
 // The game that's being played, and what the table is doing just now.
-import json
-import storage
 import widgets/dialog
 import widgets/toasts
 import ../rules/clues { Tangle }
 import ../rules/combs { Pass }
-import ../rules/drafts { RoundId }
+import ../rules/drafts { round_of }
 import ../rules/game { Game }
 import ../rules/point { Point }
 import ../rules/record { Event, Player, Record }
 import ../rules/rivals { Rival }
 import ../rules/round { Round }
 import ./rewind
+import ./saves
 
 pub type Phase =
   | lobby
@@ -23,10 +22,6 @@ pub type Phase =
   | tangled(seat: Int, tangle: Tangle)
   | won
 
-const save_key = "game"
-
-live saved = storage.slot(save_key, Record {})
-
 pub var phase = Phase.lobby
 pub var current = Game(0, 1)
 pub var is_help_open = false
@@ -35,13 +30,7 @@ var history = Record {}
 // Where the player whose turn it is has pushed the needle in.
 pub var needle: Point? = none
 
-pub live round_id = RoundId {
-  seed: @history.seed,
-  luck: @history.luck,
-  players: @players,
-  level: Int(@current.level),
-}
-
+pub live round_id = round_of(@history)
 pub live players = @history.players
 pub live is_shared = @players.count(seated => seated.rival is none) > 1
 
@@ -59,24 +48,14 @@ pub live is_in_tray = @phase is :practicing | :combing
 // Whether a game's pattern is in the hoop.
 pub live is_in_play = @phase is :choosing | :calling | :tangled(_, _) | :won
 
-pub live can_resume = not @saved.value.players.is_empty()
-
 fn any_seed() -> Int { Random.below(1_000_000_000) }
-
-// A tab that was frozen may not have heard what the others have saved, so this asks the browser.
-// If the browser won't save, the game is only in this tab.
-fn latest_save() -> Record {
-  if @saved.has_failed { return @saved.value }
-  text = Storage.get(:local, save_key) else return Record {}
-  json.try_decode<Record>(text) else Record {}
-}
 
 pub fn player(seat: Int) -> Player { @players.get(seat) else Player { name: "Nobody" } }
 
 pub action new_game(seated: List<Player>, takes_turns: Bool) {
   skip if running
 
-  if latest_save().is_unfinished() {
+  if saves.latest_game().is_unfinished() {
     is_agreed = await dialog.confirm(
       "Replace your unfinished game?",
       detail: "This browser keeps only one game.",
@@ -101,10 +80,11 @@ fn start(take seated: List<Player>, takes_turns: Bool) {
 }
 
 // This is a function so that a claim can ask what it was given.
-fn replace_game(begun: Record) { @saved.set(begun) }
+fn replace_game(begun: Record) { saves.keep_game(begun) }
 
 pub fn resume() {
-  latest = latest_save()
+  saves.give_way()
+  latest = saves.latest_game()
   replayed = latest.replay() else {
     warn("That game can’t be resumed, since its moves don’t fit these rules.")
     return
@@ -147,7 +127,9 @@ pub fn practice() { @phase = :practicing }
 pub fn show_help(is_open: Bool) { @is_help_open = is_open }
 
 // False if another tab has played since, or begun a new game.
-pub fn is_up_to_date() -> Bool { @history.can_replace(latest_save()) }
+pub fn is_up_to_date() -> Bool {
+  not saves.is_overtaken() and @history.can_replace(saves.latest_game())
+}
 
 // If another tab has played since, this goes back to the lobby instead, and returns false.
 fn save(take event: Event) -> Bool {
@@ -157,7 +139,7 @@ fn save(take event: Event) -> Bool {
     return false
   }
 
-  @saved.set(@history)
+  saves.keep_game(@history)
   true
 }
 

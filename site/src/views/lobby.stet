@@ -2,6 +2,7 @@
 import icons { Icon }
 import ../rules/record { most_seats, seating }
 import ../rules/rivals { Rival }
+import ../state/saves
 import ../state/session
 import ./portrait { Portrait }
 
@@ -39,7 +40,7 @@ pub view Lobby() {
     <TakeTurns/>
     <div class="row">
       <button class="primary">"Start a new game"</button>
-      if session.can_resume {
+      if saves.has_game {
         <button type="button" on.click={session.resume()}>"Resume your game"</button>
       }
       <button type="button" on.click={session.practice()}>"Practice combing"</button>
