@@ -1,0 +1,94 @@
+import test_tabs { BrowserTab, css, wait }
+import ../helpers { call, headline, open_game, rounds_won }
+
+with test_tabs
+
+const last_secret: List<Text> = [
+  "Fine wave right", "Close wave down", "Wide zigzag right", "Wide wave down",
+]
+
+const second_round_miss: List<Text> = ["Wide pull up", "Close pull left", "Wide zigzag up"]
+
+// The headline, its sentence, its button and the scores are inside the window, and clear of the
+// hoop.
+fn expect_result_in_sight(tab: BrowserTab, width: Int, height: Int) {
+  stand = tab.bounding_box(css(".stand"))
+  for part in [".prompt h3", ".prompt h3 + p", ".prompt button", ".score"] {
+    for box in tab.bounding_boxes(css(part)) {
+      expect not box.overlaps(stand)
+      expect 0.0 <= box.x <= F64(width) - box.width and 0.0 <= box.y <= F64(height) - box.height
+    }
+  }
+}
+
+fn scroll_down(tab: BrowserTab) {
+  tab.scroll_by(css(".hoop"), 0.0, 5000.0)
+  wait(1s)
+}
+
+fn use_phone(tab: BrowserTab, width: Int, height: Int) {
+  tab.resize(width, height)
+  tab.set_reduced_motion(true)
+  scroll_down(tab)
+}
+
+test "on a phone, the winner of the game and the scores are in sight" {
+  set_time_limit(2m)
+  (width, height) = [(390, 664), (390, 844), (320, 568), (844, 390)][each(0..4)]
+  tab = open_game(["Ada", "Bo"], events: rounds_won(4))
+  use_phone(tab, width, height)
+  call(tab, last_secret)
+  wait(6s)
+  expect headline(tab) == "Ada won the game, with 45 points." and tab.is_visible("Play again")
+  expect tab.texts(css(".score")) == ["45", "35"]
+  expect_result_in_sight(tab, width, height)
+}
+
+test "on a phone, a tangle is in sight after its call, and whenever it's looked at again" {
+  set_time_limit(2m)
+  tab = open_game(["Ada", "Bo"], events: rounds_won(1))
+  use_phone(tab, 390, 664)
+  call(tab, second_round_miss)
+  wait(5s)
+  expect_result_in_sight(tab, 390, 664)
+  tab.click("Back to the feathers")
+  for _ in 0..2 {
+    scroll_down(tab)
+    expect tab.bounding_boxes(css(".score"))[0].overlaps(tab.bounding_box(css(".stand")))
+    tab.click("Look again")
+    wait(1s)
+    expect headline(tab) == "A tangle! Bo lost 3 points"
+      and tab.texts(css(".score")) == ["10", "-3"]
+    expect tab.is_visible("Pass 3 lifted cleanly, but pass 2 was wrong.")
+    expect_result_in_sight(tab, 390, 664)
+  }
+}
+
+test "on a phone, the win of a round is in sight" {
+  set_time_limit(2m)
+  tab = open_game(["Ada"], rivals: [:heron])
+  use_phone(tab, 390, 664)
+  call(tab, ["Wide pull down", "Wide pull right"])
+  wait(4s)
+  expect headline(tab) == "Perfect circles! Ada won 10 points"
+  expect_result_in_sight(tab, 390, 664)
+}
+
+test "no thread moves the page, even a rival's" {
+  set_time_limit(2m)
+  (width, height) = [(390, 664), (320, 568), (844, 390)][each(0..3)]
+  tab = open_game(["Ada"], rivals: [:heron])
+  use_phone(tab, width, height)
+  tab.press_in(css(".hoop"), "enter")
+  tab.hover("Sew pass 1")
+  before = tab.bounding_box(css("h1"))
+  tab.click("Sew pass 1")
+  expect tab.bounding_box(css("h1")) == before
+  scroll_down(tab)
+  scrolled = tab.bounding_box(css(".draft"))
+  wait(4s)
+  expect tab.texts(css(".ledger strong")) == ["Heron", "Ada"]
+
+  // The prompt may grow by a line. The browser makes up for that, but only in whole pixels.
+  expect tab.bounding_box(css(".draft")).y.is_near(scrolled.y, 0.5)
+}
