@@ -1,5 +1,8 @@
 import test_tabs { BrowserTab, css, wait }
-import ../helpers { call, headline, open_game, rounds_won }
+import ../helpers { call, headline, open_game, puzzle_of, resume_game, rounds_won, taking_turns }
+import ../rules/levels { Level }
+import ../rules/point { Point }
+import ../rules/record { Event, Record }
 
 with test_tabs
 
@@ -72,6 +75,66 @@ test "on a phone, the win of a round is in sight" {
   wait(4s)
   expect headline(tab) == "Perfect circles! Ada won 10 points"
   expect_result_in_sight(tab, 390, 664)
+}
+
+// The widest names that can be typed.
+const long_names: List<Text> = ["WWWWWWWWWWWA", "WWWWWWWWWWWB", "WWWWWWWWWWWC", "WWWWWWWWWWWD"]
+
+// These threads leave all four with 19 points, once the last round is won.
+fn nearly_shared() -> Record {
+  var saved = taking_turns(long_names, won: 0)
+  for index, threads in [4, 0, 4, 7, 8] {
+    secret = puzzle_of(Level.all[index]).secret
+    if index > 0 { saved.events.extend([:next_round, :set_pattern(secret)]) }
+    saved.events.extend(List.filled(threads, Event.played(:ask(Point {}, 0))))
+    if index < 4 { saved.events.push(:played(:call(secret))) }
+  }
+
+  saved
+}
+
+// Magpie is left to win against a comber, and will have something to say about it.
+fn left_to_magpie() -> Record {
+  var saved = taking_turns(long_names[..1], rivals: [:magpie])
+  saved.events.push(:set_pattern(puzzle_of(:kingfisher).secret))
+  for step in 0..3 {
+    for place in [-6000, 700, 4100] {
+      saved.events.push(:played(:ask(Point { x: place, y: place / 2 }, step)))
+    }
+  }
+
+  saved
+}
+
+type Ending = shared_game | tangle | rivals_win
+
+test "on any phone, either way up, the longest results are in sight, and can be scrolled away" {
+  set_time_limit(2m)
+  (short, long) = [(320, 568), (375, 667), (430, 932)][each(0..3)]
+  (width, height) = if each(true, false) { (short, long) } else { (long, short) }
+  ending = Ending.all[each(0..3)]
+  tab = resume_game(if ending == :rivals_win { left_to_magpie() } else { nearly_shared() })
+  use_phone(tab, width, height)
+  match ending {
+    :shared_game => call(tab, last_secret)
+    :tangle => call(tab, [last_secret[1], last_secret[0], last_secret[2], last_secret[3]])
+    :rivals_win => {}
+  }
+
+  // The page is at either end when the combs stop.
+  tab.scroll_by(css(".hoop"), 0.0, if ending == :tangle { -5000.0 } else { 5000.0 })
+  wait(8s)
+  expect headline(tab).contains(match ending {
+    :shared_game => "WWWWWWWWWWWC and WWWWWWWWWWWD shared the game"
+    :tangle => "A tangle!"
+    :rivals_win => "Magpie won"
+  })
+
+  expect_result_in_sight(tab, width, height)
+  expect not tab.overflows_horizontally(css(".prompt"))
+  tab.scroll_by(css(".hoop"), 0.0, -5000.0)
+  wait(1s)
+  expect tab.bounding_box(css(".worktable")).y == 0.0
 }
 
 test "no thread moves the page, even a rival's" {
