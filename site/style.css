@@ -102,13 +102,17 @@ button:where(:not(.primary, .danger, .ghost, .plain, .link, :disabled):hover) {
 @media (max-width: 860px) and (orientation: portrait), (max-width: 640px) {
   :root:has(.panel) { scroll-padding-top: min(100vw, 47dvh) }
   .stand:has(+ .lobby) { position: static }
+
+  /* If a result needs more than the room under the hoop, the hoop shrinks for it. */
+  #news { scroll-margin-top: min(0px, 53dvh - var(--result-height)) }
+
   .worktable { display: block; padding: 0 0.75rem 1rem }
 
   .stand {
     top: 0;
     z-index: 1;
     margin: 0 -0.75rem 0.6rem;
-    padding-inline: max(0px, calc(50vw - 23dvh));
+    padding-inline: max(0px, 50vw - 23dvh, 50vw - (100dvh - var(--result-height) - 0.5rem) / 2);
     background: var(--linen);
     border-bottom: 1.5px dashed var(--seam);
   }

@@ -1,4 +1,5 @@
 // The page: the hoop on one side, and the lobby or the controls on the other.
+import page
 import widgets/dialog
 import widgets/toasts
 import ./rules/game { Game }
@@ -46,6 +47,8 @@ claim before session.start(_, _) {
   Record.is_unfinished returned false or dialog.confirm returned true
 }
 
+const phone_or_tablet = "(max-width: 1180px)"
+
 view Page() {
   // On a phone, the button that begins a game is far down the page.
   task return_to_top {
@@ -54,7 +57,30 @@ view Page() {
     Window.scroll_to("worktable")
   }
 
-  <main id="worktable" class="worktable light">
+  // The room that a call's result and the scores need, which style.css has the hoop leave them.
+  var result_height = 0.0
+
+  task measure_result {
+    run while session.has_result
+
+    on_exit(() => @result_height = 0.0)
+    if not Window.matches_media(phone_or_tablet) { return }
+    await page.watch_rect("#news", box => {
+      // Scrolling can change a measurement by a hair, and that mustn't pull the page back.
+      if box is some(news) and not news.height.is_near(@result_height, 1.0) {
+        @result_height = news.height
+      }
+    })
+  }
+
+  task show_result {
+    run while session.has_result and not session.is_help_open
+    restart on session.looks, @result_height
+
+    Window.scroll_into_view("news")
+  }
+
+  <main id="worktable" class="worktable light" style.--result-height="{@result_height}px">
     if session.phase == :lobby {
       <div class="stand"><Sampler/></div>
       <Lobby/>

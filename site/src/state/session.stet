@@ -27,6 +27,9 @@ pub var current = Game(0, 1)
 pub var is_help_open = false
 var history = Record {}
 
+// How often a tangle has been put on show. The phase stays the same if one is looked at twice.
+pub var looks = 0
+
 // Where the player whose turn it is has pushed the needle in.
 pub var needle: Point? = none
 
@@ -44,6 +47,8 @@ pub live movers_seat = if @current.is_combing and @current.round.comber is some(
 pub live mover = player(@movers_seat)
 pub live is_persons_turn = @phase == :choosing and @mover.rival is none
 pub live is_in_tray = @phase is :practicing | :combing
+
+pub live has_result = @phase is :tangled(_, _) | :won
 
 // Whether a game's pattern is in the hoop.
 pub live is_in_play = @phase is :choosing | :calling | :tangled(_, _) | :won
@@ -223,6 +228,7 @@ pub fn look_at_tangle(index: Int) {
   :tangle(tangle) = entry.clue else return
   rewind.show(tangle.call)
   @phase = :tangled(entry.seat, tangle)
+  @looks += 1
 }
 
 pub fn smooth_out() {

@@ -1,4 +1,4 @@
-.panel, .tray { display: grid; grid-template-columns: minmax(0, 1fr); gap: 0.7rem }
+.panel, .tray, .news { display: grid; grid-template-columns: minmax(0, 1fr); gap: 0.7rem }
 
 header { display: flex; align-items: center }
 header div { flex: 1 }

@@ -19,8 +19,7 @@ pub view Panel() {
     <Heading title={@level.title}>
       "Round {Int(@level) + 1} of {Level.all.size} · worth {session.current.round.prize()} points"
     </Heading>
-    <Seats/>
-    <Prompt/>
+    <div id="news" class="news"><Seats/><Prompt/></div>
     if session.phase == :choosing {
       <Rack rack={session.current.round.puzzle.rack}/>
       if hand.owner is some(seat) { <Draft seat={seat}/> }

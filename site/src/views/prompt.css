@@ -2,6 +2,7 @@
 .prompt { display: grid; align-content: space-between; gap: 0.45rem; min-height: 7.8rem }
 
 h3 { margin: 0; font-size: 1.25rem; line-height: 1.25 }
+h3, p { overflow-wrap: anywhere }
 
 .outcome { color: var(--madder); font-size: 1.5rem }
 
