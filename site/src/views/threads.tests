@@ -1,12 +1,13 @@
+import json
 import math { tau }
 import random
-import test_tabs { BoundingBox, BrowserTab, css }
-import ../helpers { center, drawn, open_game, puzzle_of, rounds_won, sew_from_middle }
+import test_tabs { BoundingBox, BrowserTab, css, open_blank_tab }
+import ../helpers { center, drawn, open_game, puzzle_of, rounds_won, seed, sew_from_middle }
 import ../rules/combs { uncomb }
 import ../rules/drops { any_spot }
 import ../rules/levels { Level }
 import ../rules/point { hoop_radius }
-import ../rules/record { Event }
+import ../rules/record { Event, Record, seating }
 
 with test_tabs
 
@@ -154,4 +155,60 @@ fn expect_uncovered(tab: BrowserTab) {
     expect 0.0 <= button.x - picture.x <= picture.width - button.width
     expect 0.0 <= button.y - picture.y <= picture.height - button.height
   }
+}
+
+// The number of the thread that's in front while all the others are faded, if there is one.
+fn in_front(tab: BrowserTab) -> Text? {
+  if tab.count(css(".in-front, .faint")) == 0 { return none }
+  [number] = tab.texts(css(".number:not(.faint) text")) else panic("just one should stand out")
+  expect drawn(tab, ".in-front .floss") == drawn(tab, ".thread:nth-child({number}) .floss")
+  number
+}
+
+// Part of a clue's line. The lines are counted from the oldest.
+fn line_part(line: Int, part: Str) -> Text { css(".ledger li:nth-last-child({line}) {part}") }
+
+fn three_threads() -> List<Event> {
+  rounds_won(4) + List.filled_by(3, step => Event.played(:ask(Point {}, step)))
+}
+
+test "a tapped line keeps its thread in front, through more taps and scrolling" {
+  set_time_limit(2m)
+  tab = open_blank_tab()
+  tab.add_touch_screen()
+  tab.resize(390, 844)
+  saved = Record { seed, players: seating(["Ada"], []), events: three_threads() }
+  tab.store(:local, "game", json.encode(saved))
+  tab.visit("/")
+  tab.tap("Resume your game")
+  for _ in 0..3 {
+    tab.tap(css(".clue", text: "Pass 2: 25 mm down, swaying"))
+    expect in_front(tab) == "2"
+  }
+
+  before = tab.bounding_box(css(".ledger"))
+  tab.finger_down(line_part(3, ".clue"), 20.0, 10.0)
+  expect in_front(tab) == "2"
+  tab.finger_move(line_part(3, ".clue"), 20.0, 60.0)
+  tab.finger_up()
+  expect in_front(tab) == "2" and tab.bounding_box(css(".ledger")) != before
+}
+
+test "the mouse comes before the focus, which gets its thread back when the mouse leaves" {
+  tab = open_game(["Ada"], events: three_threads())
+  tab.resize(1280, 900)
+  tab.press_in(line_part(3, ".clue"), "tab")
+  expect in_front(tab) == "2"
+  tab.hover(line_part(3, ".clue"))
+  expect in_front(tab) == "3"
+  tab.hover(css(".hoop"))
+  expect in_front(tab) == "2"
+}
+
+test "pointing at the name on a line brings its thread forward, until the mouse leaves" {
+  tab = open_game(["Ada"], events: three_threads())
+  tab.hover(line_part(2, "strong"))
+  expect in_front(tab) == "2"
+  tab.hover(css(".hoop"))
+  expect in_front(tab) is none
 }
