@@ -1,8 +1,10 @@
 import json
 import math { tau }
 import random
-import test_tabs { BoundingBox, BrowserTab, css, open_blank_tab }
-import ../helpers { center, drawn, open_game, puzzle_of, rounds_won, seed, sew_from_middle }
+import test_tabs { BoundingBox, BrowserTab, css, open_blank_tab, wait }
+import ../helpers {
+  call, center, drawn, lay_all, open_game, puzzle_of, rounds_won, seed, sew_from_middle,
+}
 import ../rules/combs { uncomb }
 import ../rules/drops { any_spot }
 import ../rules/levels { Level }
@@ -161,7 +163,8 @@ fn expect_uncovered(tab: BrowserTab) {
 fn in_front(tab: BrowserTab) -> Text? {
   if tab.count(css(".in-front, .faint")) == 0 { return none }
   [number] = tab.texts(css(".number:not(.faint) text")) else panic("just one should stand out")
-  expect drawn(tab, ".in-front .floss") == drawn(tab, ".thread:nth-child({number}) .floss")
+  expect drawn(tab, ".in-front .floss")
+    == drawn(tab, ":not(.in-front) > .thread:nth-child({number}) .floss")
   number
 }
 
@@ -211,4 +214,59 @@ test "pointing at the name on a line brings its thread forward, until the mouse 
   expect in_front(tab) == "2"
   tab.hover(css(".hoop"))
   expect in_front(tab) is none
+}
+
+type Gesture = point | click | tap | focus | point_away | tap_away | resume
+
+test "whatever the mouse, a finger and the keys do, the mouse's line leads, and then the focus's" {
+  set_time_limit(2m)
+  var rng = random.new(each(0..3))
+
+  // Lines 1 to 3 are those passes' threads, and line 4 is a tangle's. All have marks.
+  miss = puzzle_of(:kingfisher).secret.reversed()
+  asked = List.filled_by(3, step => Event.played(:ask(Point {}, step)))
+  tab = open_game(["Ada"], events: rounds_won(1) + asked + [:played(:call(miss))])
+  tab.resize(1280, 1200)
+  lay_all(tab, miss.map(pass => pass.label()))
+  var pointed: Text? = none, focused: Text? = none
+  for _ in 0..40 {
+    line = 1 + rng.below(4)
+    thread: Text? = if line == 4 { none } else { some("{line}") }
+    part = line_part(line, ["strong", ".clue", ".mark"][rng.below(3)])
+    gesture = Gesture.all[rng.below(Gesture.all.size)]
+    match gesture {
+      :point => tab.hover(part)
+      :click => tab.click(part)
+      :tap => tab.tap(part)
+      :focus => tab.focus(line_part(line, if line == 4 { "button" } else { ".clue" }))
+      :point_away => tab.hover(css(".hoop"))
+      :tap_away => tab.tap(css("h1"))
+      :resume => {
+        tab.press_in("Menu", "enter")
+        tab.click("Resume your game")
+        tab.hover(css(".hoop"))
+      }
+    }
+
+    if gesture is :point | :click { pointed = thread }
+    if gesture is :click | :tap | :focus { focused = thread }
+    if gesture is :point_away | :resume { pointed = none }
+    if gesture is :tap_away | :resume { focused = none }
+    expect in_front(tab) == if pointed is none { focused } else { pointed }
+  }
+}
+
+test "a focused line keeps its thread in front while a rival sews, but not into the next round" {
+  tab = open_game(["Ada"], rivals: [:heron])
+  sew_from_middle(tab, 1)
+  tab.focus(line_part(1, ".clue"))
+  wait(4s)
+  expect tab.count(css(".number")) == 2 and in_front(tab) == "1"
+  call(tab, ["Wide pull down", "Wide pull right"])
+  tab.hover(line_part(1, "strong"))
+  wait(6s)
+  tab.press_in("Next round", "enter")
+  tab.hover(css(".hoop"))
+  wait(4s)
+  expect tab.count(css(".number")) == 1 and in_front(tab) is none
 }
