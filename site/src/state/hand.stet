@@ -8,8 +8,12 @@ import ../rules/slots { Slots }
 import ./saves
 import ./session
 
-// The place in the round's log of the clue that the pointer or the focus is on.
-pub var spotlight: Int? = none
+// The places in the round's log of the threads whose lines the mouse and the focus are on.
+var pointed_line: Int? = none
+var focused_line: Int? = none
+
+// The thread that's in front.
+pub live spotlight = if @pointed_line is none { @focused_line } else { @pointed_line }
 
 // The comb that's been picked up from the rack, and the one that's under the pointer.
 pub var held: Pass? = none
@@ -57,12 +61,19 @@ task set_out {
   @held = none
 }
 
-// The rack and the clues can go from under the pointer, and then nothing says that it has left.
+// The rack can go from under the pointer, and then nothing says that it has left.
 task forget_pointer {
   restart on session.phase
 
   @hovered = none
-  @spotlight = none
+}
+
+// So can the clues, and from under the focus too. They stay through a call and a tangle.
+task forget_lines {
+  restart on session.is_in_play, session.round_id
+
+  @pointed_line = none
+  @focused_line = none
 }
 
 pub fn mark(clue: Clue) -> Mark? {
@@ -75,7 +86,9 @@ pub fn mark(clue: Clue) -> Mark? {
   marks.mark(clue, try @draft)
 }
 
-pub fn light(clue: Int?) { @spotlight = clue }
+pub fn point_at_line(thread: Int?) { @pointed_line = thread }
+
+pub fn focus_line(thread: Int?) { @focused_line = thread }
 
 pub fn hover(pass: Pass?) {
   if not @is_pointer_ignored { @hovered = pass }

@@ -1,5 +1,6 @@
 // The round's clues in words, newest first, and whether the recipe in the slots fits each.
 import ../rules/clues { Clue, Tangle, Thread }
+import ../rules/round { Entry }
 import ../state/hand
 import ../state/session
 import ../words
@@ -15,30 +16,35 @@ pub view Ledger() {
       </p>
     }
     <ol>
-      for index, entry in reverse @log key index {
-        <li class="seat-{entry.seat}">
-          <strong>{session.player(entry.seat).name}</strong>
-          match entry.clue {
-            :thread(thread) => <ThreadLine thread={thread} index={index}/>
-            :tangle(tangle) => <TangleLine tangle={tangle} index={index}/>
-          }
-        </li>
-      }
+      for index, entry in reverse @log key index { <Line entry={entry} index={index}/> }
     </ol>
   </section>
 }
 
-// Pointing at the line picks out its thread in the hoop.
-view ThreadLine(thread: Thread, index: Int) {
-  <span
-    class="clue"
-    tabindex="0"
-    aria-describedby="mark-{index}"
-    on.pointerenter={hand.light(index)}
-    on.pointerleave={hand.light(none)}
-    on.focus={hand.light(index)}
-    on.blur={hand.light(none)}
+// Pointing at any part of a thread's line, or focusing it, picks out its thread in the hoop. A
+// finger doesn't point, since it also lands on lines to scroll, but its tap gives the line the
+// focus.
+view Line(entry: Entry, index: Int) {
+  live picks: Int? = if entry.clue is :thread(_) { some(index) } else { none }
+
+  <li
+    class="seat-{entry.seat}"
+    tabindex="-1"
+    on.pointerenter={if not event.touch { hand.point_at_line(@picks) }}
+    on.pointerleave={if not event.touch { hand.point_at_line(none) }}
+    on.focusin={hand.focus_line(@picks)}
+    on.focusout={hand.focus_line(none)}
   >
+    <strong>{session.player(entry.seat).name}</strong>
+    match entry.clue {
+      :thread(thread) => <ThreadLine thread={thread} index={index}/>
+      :tangle(tangle) => <TangleLine tangle={tangle} index={index}/>
+    }
+  </li>
+}
+
+view ThreadLine(thread: Thread, index: Int) {
+  <span class="clue" tabindex="0" aria-describedby="mark-{index}">
     "Pass {thread.step + 1}: {words.journey(thread.path)}"
   </span>
   <ClueMark clue={:thread(thread)} index={index}/>

@@ -192,7 +192,7 @@ test "a tapped line keeps its thread in front, through more taps and scrolling" 
   before = tab.bounding_box(css(".ledger"))
   tab.finger_down(line_part(3, ".clue"), 20.0, 10.0)
   expect in_front(tab) == "2"
-  tab.finger_move(line_part(3, ".clue"), 20.0, 60.0)
+  tab.finger_move(line_part(3, ".clue"), 20.0, -60.0)
   tab.finger_up()
   expect in_front(tab) == "2" and tab.bounding_box(css(".ledger")) != before
 }
