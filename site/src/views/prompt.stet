@@ -6,38 +6,50 @@ import ../state/session
 import ../words
 import ./portrait { Portrait }
 
+live latest_thread: Text? = if session.phase != :won
+    and session.current.round.log.last() is some(entry)
+    and entry.clue is :thread(thread) {
+  "{session.player(entry.seat).name} sewed pass {thread.step + 1}: {words.journey(thread.path)}."
+} else {
+  none
+}
+
 // The tray takes its focus with it when a pattern is set, so this card picks it up.
 pub view Prompt() {
   live is_combed = session.phase == :choosing and session.current.round.comber is not none
 
   <section class="patch prompt" tabindex="-1" autofocus={@is_combed}>
-    <div role="status">
-      match session.phase {
-        :lobby | :practicing | :choosing => <Turn/>
-        :looking_away => <h3>{words.look_away(session.mover)}</h3>
-        :combing => {
-          <h3>"{words.whose_turn(session.mover)} to comb"</h3>
-          <p>
-            "Lay a comb in each slot, with each pass crossing the last, and set your pattern. "
-            "You’ll gain whatever it costs the table to undo."
-          </p>
-        }
-        :calling => {
-          <h3>"{session.mover.name} called a recipe"</h3>
-          <p>"The combs run backward, last pass first…"</p>
-        }
-        :tangled(seat, tangle) => <Tangled seat={seat} tangle={tangle}/>
-        :won => <Won/>
-      }
-    </div>
+    <div><Status/><LatestThread/></div>
     <div class="row"><Choices/><Banter/></div>
   </section>
+}
+
+view Status() {
+  <div role="status">
+    match session.phase {
+      :lobby | :practicing | :choosing => <Turn/>
+      :looking_away => <h3>{words.look_away(session.mover)}</h3>
+      :combing => {
+        <h3>"{words.whose_turn(session.mover)} to comb"</h3>
+        <p>
+          "Lay a comb in each slot, with each pass crossing the last, and set your pattern. "
+          "You’ll gain whatever it costs the table to undo."
+        </p>
+      }
+      :calling => {
+        <h3>"{session.mover.name} called a recipe"</h3>
+        <p>"The combs run backward, last pass first…"</p>
+      }
+      :tangled(seat, tangle) => <Tangled seat={seat} tangle={tangle}/>
+      :won => <Won/>
+    }
+  </div>
 }
 
 view Turn() {
   <h3>{words.whose_turn(session.mover)}</h3>
   if not session.is_persons_turn {
-    <LatestThread/>
+    if @latest_thread is none { <p>"Try out the combs while you wait."</p> }
   } else if session.needle is none {
     <p>"Push the needle into any spot in the hoop, or call a recipe."</p>
   } else {
@@ -45,14 +57,15 @@ view Turn() {
   }
 }
 
+// A screen reader is told of each thread once, though it's only shown while a rival thinks. The key
+// makes a thread news even if its words are the same as the last one's.
 view LatestThread() {
-  if session.current.round.log.last() is some(entry) and entry.clue is :thread(thread) {
-    <p>
-      "{session.player(entry.seat).name} sewed pass {thread.step + 1}: {words.journey(thread.path)}."
-    </p>
-  } else {
-    <p>"Try out the combs while you wait."</p>
+  if session.phase == :choosing and not session.is_persons_turn and @latest_thread is some(news) {
+    <p aria-hidden="true">{news}</p>
   }
+  <div role="status" class="sr-only">
+    if @latest_thread is some(news) { <p key={session.current.round.log.size}>{news}</p> }
+  </div>
 }
 
 view Tangled(seat: Int, tangle: Tangle) {

@@ -61,7 +61,7 @@ test "a speck that a zigzag leaves still gets a knot, and no arrow" {
 test "while a rival thinks, the prompt says who sewed the last thread and where it went" {
   tab = open_game(["Ada"], rivals: [:heron])
   sew_from_middle(tab, 2)
-  expect tab.is_visible("Ada sewed pass 2: 32 mm right.")
+  expect tab.texts(css(".prompt :not(.sr-only) > p"))[0] == "Ada sewed pass 2: 32 mm right."
 }
 
 // Whether everything that matches `upper` is painted after everything that matches `lower`.
