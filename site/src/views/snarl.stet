@@ -6,6 +6,10 @@ import ../picture/silks
 import ../rules/drops { any_spot }
 import ../rules/levels { Level }
 import ../rules/point { Point }
+import ./frame { extent }
+
+// No strand goes further than this from the middle, either way. Even a straight one would fit.
+const reach = extent - 600
 
 // A strand wanders by curling first one way and then the other.
 fn strand(edit rng: Rng) -> Text {
@@ -18,7 +22,14 @@ fn strand(edit rng: Rng) -> Text {
     place = place.toward(heading, 130.0)
   }
 
-  path_through(points)
+  (dx, dy) = (overhang(points.map(point => point.x)), overhang(points.map(point => point.y)))
+  path_through(points.map(point => Point { x: point.x - dx, y: point.y - dy }))
+}
+
+// How far a strand has strayed along one axis. It's moved back whole, so that no loop is cut off.
+fn overhang(places: [Int]) -> Int {
+  places.map(place => place - place.clamp(-reach, reach)).max_by(beyond => beyond.abs())
+    else panic("a strand has points")
 }
 
 fn strands(seed: Int) -> List<Text> {
