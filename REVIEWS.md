@@ -1,5 +1,8 @@
 # Reviews
 
+Nothing below is still open. Both bugs are fixed, a call's result is brought into sight, and every
+thread is announced. The owner has settled the other questions: those things stay as they are.
+
 ## 2027-01-08, at 1253181
 
 One bug was found. It's in saving, and none was found in the marks, the scores or the threads.
