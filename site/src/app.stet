@@ -58,6 +58,7 @@ view Page() {
   }
 
   // The room that a call's result and the scores need, which style.css has the hoop leave them.
+  var result_width = 0.0
   var result_height = 0.0
 
   task measure_result {
@@ -66,16 +67,17 @@ view Page() {
     on_exit(() => @result_height = 0.0)
     if not Window.matches_media(phone_or_tablet) { return }
     await page.watch_rect("#news", box => {
+      news = box else return
+
       // Scrolling can change a measurement by a hair, and that mustn't pull the page back.
-      if box is some(news) and not news.height.is_near(@result_height, 1.0) {
-        @result_height = news.height
-      }
+      if not news.width.is_near(@result_width, 1.0) { @result_width = news.width }
+      if not news.height.is_near(@result_height, 1.0) { @result_height = news.height }
     })
   }
 
   task show_result {
     run while session.has_result and not session.is_help_open
-    restart on session.looks, @result_height
+    restart on session.looks, @result_width, @result_height
 
     Window.scroll_into_view("news")
   }

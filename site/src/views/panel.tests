@@ -67,6 +67,26 @@ test "on a phone, a tangle is in sight after its call, and whenever it's looked 
   }
 }
 
+test "a result comes back into sight when the rules are closed, or the phone is turned" {
+  set_time_limit(2m)
+  tab = open_game(["Ada", "Bo"], events: rounds_won(1))
+  use_phone(tab, 375, 667)
+  call(tab, second_round_miss)
+  wait(5s)
+  for (width, height) in [(667, 375), (375, 667)] {
+    scroll_down(tab)
+    tab.resize(width, height)
+    wait(1s)
+    expect_result_in_sight(tab, width, height)
+  }
+
+  tab.resize(568, 320)
+  tab.click("How to play")
+  tab.click("Got it")
+  wait(1s)
+  expect_result_in_sight(tab, 568, 320)
+}
+
 test "on a phone, the win of a round is in sight" {
   set_time_limit(2m)
   tab = open_game(["Ada"], rivals: [:heron])
