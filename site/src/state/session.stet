@@ -138,6 +138,8 @@ pub fn is_up_to_date() -> Bool {
 
 // If another tab has played since, this goes back to the lobby instead, and returns false.
 fn save(take event: Event) -> Bool {
+  claim before saves.keep_game(_) { is_up_to_date returned true }
+
   @history.events.push(event)
   if not is_up_to_date() {
     refuse_late_move()
