@@ -107,6 +107,28 @@ test "the slider combs the circles back into feathers" {
   expect wobble(tab) == feathered
 }
 
+test "a tangle's loose threads show only at the slider's end, and sliding changes no verdict" {
+  tab = open_game(["Ada", "Bo"])
+  call(tab, wrong_call)
+  wait(6s)
+  expect tab.texts(css(".replay h2")) == ["The call"] and tab.count(css(".strand")) == 9
+  for (progress, strands) in [(1000, 0), (2000, 9)] {
+    tab.type("Run the combs by hand", "{progress}")
+    wait(1s)
+    expect tab.count(css(".strand")) == strands and tab.texts(css(".score")) == ["-3", "0"]
+    expect tab.texts(css(".verdict")) == ["Pass 1 snagged", "Pass 2 lifted"]
+  }
+}
+
+test "the right call's cards are the recipe, and have no verdicts" {
+  tab = open_game(["Ada", "Bo"])
+  call(tab, right_call)
+  wait(6s)
+  expect tab.is_visible("Every speck is back in its drop.")
+  expect tab.texts(css(".replay h2")) == ["The recipe"]
+  expect tab.texts(css(".verdict")) == ["Pass 1", "Pass 2"]
+}
+
 test "the last round ends the game, and another can begin" {
   set_time_limit(2m)
   tab = open_game(["Ada", "Bo"], events: rounds_won(4))

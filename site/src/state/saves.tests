@@ -1,8 +1,8 @@
 import random
 import test_tabs { BrowserTab, css, open_tab, role, wait }
 import ../helpers {
-  call, come_back, lay, open_game, puzzle_of, second_tab, sew_from_middle, slots, stored_game,
-  turned_up,
+  call, come_back, headline, lay, open_game, puzzle_of, second_tab, sew_from_middle, slots,
+  stored_game, turned_up,
 }
 import ../rules/levels { Level }
 
@@ -166,6 +166,47 @@ test "a recipe that couldn't be saved doesn't replace a later one from another t
   sew_from_middle(failed, 1)
   come_back(failed)
   expect slots(failed) == "Your recipe: empty, Close pull right"
+}
+
+// The page wrote these two texts in January 2027.
+const old_game = `{"seed":9,"luck":0,"players":[{"name":"Ada"},{"name":"Bo"}],"takes_turns":true,"events":[{"played":{"call":[{"teeth":"wide","motion":"pull","heading":"down"},{"teeth":"wide","motion":"pull","heading":"right"}]}},"next_round",{"set_pattern":[{"teeth":"close","motion":"zigzag","heading":"left"},{"teeth":"wide","motion":"pull","heading":"up"},{"teeth":"wide","motion":"pull","heading":"left"}]},{"played":{"ask":[{"x":0,"y":0},0]}}]}`
+const old_drafts = `{"round":{"seed":9,"luck":0,"players":[{"name":"Ada"},{"name":"Bo"}],"level":1},"by_seat":[[1,[[0,{"teeth":"close","motion":"zigzag","heading":"left"}],[2,{"teeth":"wide","motion":"pull","heading":"left"}]]]]}`
+
+test "a game and a draft that an earlier page saved can be resumed" {
+  tab = open_tab("/")
+  tab.store(:local, "game", old_game)
+  tab.store(:local, "drafts", old_drafts)
+  come_back(tab)
+  expect headline(tab) == "Bo’s turn" and tab.texts(css(".score")) == ["11", "0"]
+  expect tab.texts(css(".stakes")) == ["Round 2 of 5 · worth 14 points"]
+  expect tab.texts(css(".clue")) == ["Pass 1: 15 mm left"]
+  expect tab.texts(css(".mark")).join("") == ""
+  expect turned_up(tab, "Bo") == "Bo’s recipe: Close zigzag left, empty, Wide pull left"
+  expect tab.texts(css(".mark")) == ["Fits"]
+}
+
+test "a tab may repeat the one move that it missed, unless it has something unsaved" {
+  (late, other) = (open_game(["Ada", "Bo"]), second_tab())
+  has_unsaved = each(false, true)
+  if has_unsaved { while_full(late, () => lay(late, "Wide pull down", 1)) }
+  sew_from_middle(other, 1)
+  sew_from_middle(late, 1)
+  expect late.is_visible(refusal) == has_unsaved and stored_game(late).events.size == 1
+  if not has_unsaved {
+    expect headline(late) == "Bo’s turn" and late.texts(css(".clue")) == ["Pass 1: 3 mm down"]
+  }
+}
+
+test "after a tab gives way, the warning of its failed save stays until its next move" {
+  warning = "Your changes couldn't be saved on this device."
+  failed = open_game(["Ada"])
+  while_full(failed, () => sew_from_middle(failed, 1))
+  sew_from_middle(second_tab(), 2)
+  resume_from_menu(failed)
+  expect failed.texts(css(".clue")) == ["Pass 2: 32 mm right"] and failed.is_visible(warning)
+  sew_from_middle(failed, 1)
+  expect failed.texts(css(".clue")) == ["Pass 1: 3 mm down", "Pass 2: 32 mm right"]
+  expect not failed.is_visible(warning)
 }
 
 const friends: List<Text> = ["Marbler 1", "Marbler 2"]

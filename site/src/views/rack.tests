@@ -94,6 +94,27 @@ test "each comb on the rack says which way it's drawn" {
   ]
 }
 
+fn beside_rack(tab: BrowserTab) -> Text {
+  tab.texts(css(`[aria-label="The rack"] .aside`)).join("")
+}
+
+test "the rack's hint follows the comb in the hand, the threads and practice" {
+  first_hint = "Pick up a comb to chalk its tracks on the hoop."
+  tab = open_game(["Ada"])
+  expect beside_rack(tab) == first_hint
+  tab.click("Wide pull down")
+  expect beside_rack(tab) == "No thread runs this comb’s way yet."
+  sew_from_middle(tab, 1)
+  expect tab.attribute("Wide pull down", "aria-pressed") == "true" and tab.count(css(".track")) == 3
+  expect beside_rack(tab) == "A thread that fits ends in the middle of its ring."
+  tab.click("Wide pull down")
+  tab.hover("Menu")
+  expect tab.count(css(".track")) == 0 and beside_rack(tab) == first_hint
+
+  for button in ["Menu", "Practice combing", "Wide pull down"] { tab.click(button) }
+  expect beside_rack(tab) == "Ink goes furthest under a tooth."
+}
+
 const plain_hint = "Each pass crosses the last, and none repeats."
 
 fn beside_recipe(tab: BrowserTab) -> Text { tab.texts(css(".draft .aside")).join("") }

@@ -216,6 +216,26 @@ test "pointing at the name on a line brings its thread forward, until the mouse 
   expect in_front(tab) is none
 }
 
+// The threads that have a dotted line to their needle's hole. They're counted from the oldest.
+fn tethered(tab: BrowserTab) -> List<Int> {
+  List
+    .filled_by(tab.count(css(".number")), index => index + 1)
+    .filter(nth => tab.count(css(":not(.in-front) > .thread:nth-child({nth}) .tether")) > 0)
+}
+
+test "the thread in front has the dotted line, or else the latest clue does, if it's a thread" {
+  tab = open_game(["Ada"])
+  for pass in [1, 2] { sew_from_middle(tab, pass) }
+  expect tethered(tab) == [2] and tab.count(css(".tether")) == 1
+  call(tab, ["Close pull down", "Wide pull right"])
+  wait(6s)
+  tab.click("Back to the feathers")
+  tab.hover(css(".hoop"))
+  expect tab.count(css(".number")) == 2 and tab.count(css(".tether")) == 0
+  tab.hover(line_part(1, ".clue"))
+  expect tethered(tab) == [1] and tab.count(css(".tether")) == 1
+}
+
 type Gesture = point | click | tap | focus | point_away | tap_away | resume
 
 test "whatever the mouse, a finger and the keys do, the mouse's line leads, and then the focus's" {
