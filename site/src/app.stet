@@ -39,8 +39,9 @@ claim never uses saves.keep_game except [session.replace_game, session.save]
 claim never uses session.replace_game except [session.start]
 claim never uses saves.keep_recipe except [hand.use_slot]
 
-// A tab that has fallen behind saves no recipe.
-claim before saves.keep_recipe(_, _, _) { session.is_up_to_date returned true }
+// A tab that has fallen behind saves no recipe, and no move that's too late.
+claim before saves.keep_recipe(_, _, _) { saves.is_behind returned false }
+claim before session.save(saved) { last saves.is_too_late(saved, _) returned false }
 
 // A new game doesn't replace an unfinished one unless the player agrees.
 claim before session.start(_, _) {

@@ -55,12 +55,6 @@ pub fn Record.is_unfinished(self) -> Bool {
   not @events.is_empty() and not (@replay()?.is_over() else false)
 }
 
-// Whether saving this over `kept` would lose nothing, since that's blank or an earlier part of it.
-pub fn Record.can_replace(self, kept: Record) -> Bool {
-  is_same_game = Record { ..kept, events: @events } == self
-  kept == Record {} or (is_same_game and @events.starts_with(kept.events))
-}
-
 // People sit before rivals, and anyone who gave no name gets one.
 pub fn seating(names: [Text], chosen: [Rival]) -> List<Player> {
   var players = List<Player>()

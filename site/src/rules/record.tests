@@ -30,17 +30,6 @@ test "a game that doesn't replay isn't taken for a finished one" {
   expect Record { players: alone, events: [:next_round] }.is_unfinished()
 }
 
-test "a record can replace only a blank one, or an earlier part of itself" {
-  (one, other) = (Event.played(:ask(Point {}, 0)), Event.played(:ask(Point {}, 1)))
-  played = Record { seed, players: alone, events: [one, one] }
-  earlier = Record { ..played, events: [one] }
-  expect played.can_replace(Record {}) and played.can_replace(earlier)
-  expect not earlier.can_replace(played)
-  expect not played.can_replace(Record { ..earlier, events: [other] })
-  expect not played.can_replace(Record { ..earlier, seed: seed + 1 })
-  expect not played.can_replace(Record { ..earlier, players: alone + alone })
-}
-
 test "every turn of every game has dice of its own" {
   var throws = Set<Int>()
   for luck in 0..3 {

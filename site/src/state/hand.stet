@@ -130,7 +130,7 @@ pub fn use_slot(step: Int) {
   seat = @owner else return
   earlier = @draft
   @on_table.use(step, edit @held)
-  if @draft is some(laid) and laid != earlier and session.is_up_to_date() {
+  if @draft is some(laid) and laid != earlier and not session.is_behind() {
     saves.keep_recipe(session.round_id, seat, laid)
   }
 }

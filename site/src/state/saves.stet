@@ -2,8 +2,8 @@
 import json
 import storage
 import ../rules/drafts { Drafts, Laid, RoundId, round_of }
-import ../rules/record { Record }
-import ../rules/unsaved { Saves, Unsaved }
+import ../rules/record { Event, Record }
+import ../rules/saving { Saves, Unsaved }
 
 const game_key = "game"
 const drafts_key = "drafts"
@@ -12,7 +12,7 @@ const drafts_key = "drafts"
 live game_slot = storage.slot(game_key, Record {})
 live drafts_slot = storage.slot(drafts_key, Drafts())
 
-var pending: Unsaved? = none
+var unsaved: Unsaved? = none
 
 pub live has_game = not @game_slot.value.players.is_empty()
 
@@ -27,42 +27,52 @@ fn stored() -> Saves {
 
 pub fn latest_game() -> Record {
   now = stored()
-  if @pending is some(own) { own.latest_game(now) } else { now.game }
+  if @unsaved is some(own) { own.latest_game(now) } else { now.game }
 }
 
 pub fn latest_drafts(round: RoundId) -> Drafts {
   now = stored()
-  if @pending is some(own) { own.latest_drafts(now, round) } else { now.drafts }
+  if @unsaved is some(own) { own.latest_drafts(now, round) } else { now.drafts }
 }
 
-// Whether this tab has something unsaved, and another has played since.
-pub fn is_overtaken() -> Bool { @pending is some(own) and own.is_overtaken(stored()) }
+pub fn is_behind(played: Record) -> Bool { saving.is_behind(played, @unsaved, stored()) }
 
-pub fn give_way() {
-  if is_overtaken() { @pending = none }
+pub fn is_too_late(move: Event, played: Record) -> Bool {
+  saving.is_too_late(move, played, @unsaved, stored())
+}
+
+// Returns the game to resume. A tab that's behind gives up whatever it couldn't save.
+pub fn catch_up() -> Record {
+  if @unsaved is some(own) and own.is_behind(stored()) { @unsaved = none }
+  latest_game()
 }
 
 // Any recipes that couldn't be saved before are saved with it.
 pub fn keep_game(game: Record) {
   wanted = Saves { game, drafts: latest_drafts(round_of(game)) }
   var left = stored()
-  @game_slot.set(game)
-  if not @game_slot.has_failed { left.game = game }
-  keep_drafts(wanted, left)
+  write_game(game, edit left)
+  write_drafts(wanted.drafts, edit left)
+  @unsaved = Unsaved.between(wanted, left)
 }
 
 pub fn keep_recipe(round: RoundId, seat: Int, laid: Laid) {
   var wanted = Saves { game: latest_game(), drafts: latest_drafts(round) }
   wanted.drafts.put(round, seat, laid)
-  keep_drafts(wanted, stored())
+  var left = stored()
+  write_drafts(wanted.drafts, edit left)
+  @unsaved = Unsaved.between(wanted, left)
 }
 
-fn keep_drafts(wanted: Saves, take left: Saves) {
-  if (wanted.drafts != left.drafts or @drafts_slot.has_failed)
-      and left.has_room_for(wanted.drafts) {
-    @drafts_slot.set(wanted.drafts)
-    if not @drafts_slot.has_failed { left.drafts = wanted.drafts }
-  }
+// In both of these, `left` follows what the browser holds.
+fn write_game(game: Record, edit left: Saves) {
+  @game_slot.set(game)
+  if not @game_slot.has_failed { left.game = game }
+}
 
-  @pending = if left == wanted { none } else { some(Unsaved { wanted, left }) }
+fn write_drafts(wanted: Drafts, edit left: Saves) {
+  if (wanted != left.drafts or @drafts_slot.has_failed) and left.has_room_for(wanted) {
+    @drafts_slot.set(wanted)
+    if not @drafts_slot.has_failed { left.drafts = wanted }
+  }
 }

@@ -88,8 +88,7 @@ fn start(take seated: List<Player>, takes_turns: Bool) {
 fn replace_game(begun: Record) { saves.keep_game(begun) }
 
 pub fn resume() {
-  saves.give_way()
-  latest = saves.latest_game()
+  latest = saves.catch_up()
   replayed = latest.replay() else {
     warn("That game can’t be resumed, since its moves don’t fit these rules.")
     return
@@ -131,28 +130,19 @@ pub fn practice() { @phase = :practicing }
 
 pub fn show_help(is_open: Bool) { @is_help_open = is_open }
 
-// False if another tab has played since, or begun a new game.
-pub fn is_up_to_date() -> Bool {
-  not saves.is_overtaken() and @history.can_replace(saves.latest_game())
-}
+pub fn is_behind() -> Bool { saves.is_behind(@history) }
 
-// If another tab has played since, this goes back to the lobby instead, and returns false.
-fn save(take event: Event) -> Bool {
-  claim before saves.keep_game(_) { is_up_to_date returned true }
-
-  @history.events.push(event)
-  if not is_up_to_date() {
-    refuse_late_move()
-    return false
-  }
-
-  saves.keep_game(@history)
-  true
-}
-
-fn refuse_late_move() {
+// Every move begins with this. If it's too late, this goes back to the lobby, and returns false.
+fn admit(move: Event) -> Bool {
+  if not saves.is_too_late(move, @history) { return true }
   show_lobby()
   warn("Another tab has played since, so that move wasn’t made.")
+  false
+}
+
+fn save(take move: Event) {
+  @history.events.push(move)
+  saves.keep_game(@history)
 }
 
 pub fn start_combing() {
@@ -161,20 +151,16 @@ pub fn start_combing() {
 
 // Returns false if it's refused.
 pub fn set_pattern(recipe: List<Pass>) -> Bool {
-  claim before Game.set_pattern(_, combed) { combed == recipe and is_up_to_date returned true }
+  claim before Game.set_pattern(_, combed) { combed == recipe and saves.is_too_late returned false }
+
   claim before save(event) {
     event == :set_pattern(recipe) and Game.set_pattern returned true
   }
 
-  claim before settle() { save returned true }
+  claim before settle() { save returned _ }
 
-  // `save` lets a tab repeat the move that it missed, which here would confirm a guess.
-  if not is_up_to_date() {
-    refuse_late_move()
-    return false
-  }
-
-  if not @current.set_pattern(recipe) or not save(:set_pattern(recipe)) { return false }
+  if not admit(:set_pattern(recipe)) or not @current.set_pattern(recipe) { return false }
+  save(:set_pattern(recipe))
   settle()
   true
 }
@@ -196,8 +182,9 @@ fn sew(spot: Point, step: Int) {
   }
 
   @needle = none
+  if not admit(:played(:ask(spot, step))) { return }
   if not @current.play(:ask(spot, step)) { panic("only allowed questions are asked") }
-  _ = save(:played(:ask(spot, step)))
+  save(:played(:ask(spot, step)))
 }
 
 pub fn call(take recipe: List<Pass>) {
@@ -212,11 +199,12 @@ action try_call(recipe: List<Pass>) {
   skip if running
 
   claim before save(event) { event == :played(:call(recipe)) }
-  claim before rewind.play(passes) { passes == recipe and save returned true }
+  claim before rewind.play(passes) { passes == recipe and save returned _ }
   claim before Round.play(_, move) { move == :call(recipe) and rewind.play returned _ }
 
   if not @current.round.allows(:call(recipe)) { panic("only allowed calls are made") }
-  if not save(:played(:call(recipe))) { return }
+  if not admit(:played(:call(recipe))) { return }
+  save(:played(:call(recipe)))
   @phase = :calling
   await rewind.play(recipe)
   if not @current.play(:call(recipe)) { panic("nobody moves while the combs run") }
@@ -240,7 +228,9 @@ pub fn smooth_out() {
 pub fn next_round() {
   claim before save(event) { event == :next_round and Game.next_round returned true }
 
-  if @current.next_round() and save(:next_round) { settle() }
+  if not admit(:next_round) or not @current.next_round() { return }
+  save(:next_round)
+  settle()
 }
 
 // A rival is given only the public evidence, and dice that have nothing to do with the game's seed.
