@@ -6,7 +6,11 @@ import ./rules/game { Game }
 import ./rules/record { Record }
 import ./rules/round { Round }
 import ./state/hand
+import ./state/help_dialog
+import ./state/new_game
+import ./state/rival_turn
 import ./state/saves
+import ./state/screen
 import ./state/session
 import ./state/tray
 import ./views/combing { BareHoop, TrayHoop }
@@ -28,15 +32,15 @@ claim never uses session.save except [
 
 claim never uses Game.set_pattern except [session.set_pattern, Record.replay]
 claim never uses session.set_pattern except [tray.set_pattern]
-claim never uses session.sew except [session.ask, session.play_for_rival]
+claim never uses session.sew except [session.ask, rival_turn.take_turn]
 
 // `leave` is listed because it stops a call that's under way.
-claim never uses session.try_call except [session.call, session.play_for_rival, session.leave]
+claim never uses session.try_call except [session.call, rival_turn.take_turn, session.leave]
 
 // Only a new game, a move or a changed recipe writes to the browser's storage.
-claim never uses Storage.set except [session.replace_game, session.save, saves.keep_recipe]
-claim never uses saves.keep_game except [session.replace_game, session.save]
-claim never uses session.replace_game except [session.start]
+claim never uses Storage.set except [new_game.replace_game, session.save, saves.keep_recipe]
+claim never uses saves.keep_game except [new_game.replace_game, session.save]
+claim never uses new_game.replace_game except [new_game.start]
 claim never uses saves.keep_recipe except [hand.use_slot]
 
 // A tab that has fallen behind saves no recipe, and no move that's too late.
@@ -44,7 +48,7 @@ claim before saves.keep_recipe(_, _, _) { saves.is_behind returned false }
 claim before session.save(saved) { last saves.is_too_late(saved, _) returned false }
 
 // A new game doesn't replace an unfinished one unless the player agrees.
-claim before session.start(_, _) {
+claim before new_game.start(_, _) {
   Record.is_unfinished returned false or dialog.confirm returned true
 }
 
@@ -53,7 +57,7 @@ const phone_or_tablet = "(max-width: 1180px)"
 view Page() {
   // On a phone, the button that begins a game is far down the page.
   task return_to_top {
-    run while session.phase != :lobby
+    run while screen.phase != :lobby
 
     Window.scroll_to("worktable")
   }
@@ -63,7 +67,7 @@ view Page() {
   var result_height = 0.0
 
   task measure_result {
-    run while session.has_result
+    run while screen.has_result
 
     on_exit(() => @result_height = 0.0)
     if not Window.matches_media(phone_or_tablet) { return }
@@ -77,22 +81,22 @@ view Page() {
   }
 
   task show_result {
-    run while session.has_result and not session.is_help_open
-    restart on session.looks, @result_width, @result_height
+    run while screen.has_result and not help_dialog.is_open
+    restart on screen.looks, @result_width, @result_height
 
     Window.scroll_into_view("news")
   }
 
   <main id="worktable" class="worktable light" style.--result-height="{@result_height}px">
-    if session.phase == :lobby {
+    if screen.phase == :lobby {
       <div class="stand"><Sampler/></div>
       <Lobby/>
-    } else if session.phase == :practicing {
+    } else if screen.phase == :practicing {
       <div class="stand"><TrayHoop/></div>
       <PracticePanel/>
     } else {
       <div class="stand">
-        match session.phase {
+        match screen.phase {
           :looking_away => <BareHoop/>
           :combing => <TrayHoop/>
           else => <Hoop/>
@@ -100,7 +104,7 @@ view Page() {
       </div>
       <Panel/>
     }
-    if session.is_help_open { <Help/> }
+    if help_dialog.is_open { <Help/> }
     <dialog.ConfirmDialog/>
     <toasts.ToastList/>
   </main>

@@ -6,6 +6,7 @@ import ../rules/marks { Mark }
 import ../rules/round { Round }
 import ../rules/slots { Slots }
 import ./saves
+import ./screen
 import ./session
 
 // The places in the round's log of the threads whose lines the mouse and the focus are on.
@@ -25,7 +26,7 @@ var on_table = Slots(Map(), false)
 // The recipe that's being put together, unless it lies face down.
 pub live draft: Laid? = @on_table.seen()
 
-pub live chalked = if session.phase != :choosing and not session.is_in_tray {
+pub live chalked = if screen.phase != :choosing and not screen.is_in_tray {
   none
 } else if @hovered is not none {
   @hovered
@@ -46,7 +47,7 @@ pub live owner: Int? =
 
 // This runs before the page is drawn, so a recipe is never drawn under the next person's name.
 task set_out {
-  run while session.is_in_play
+  run while screen.is_in_play
   restart on session.round_id, @owner
 
   var laid: Laid = if @owner is some(seat) {
@@ -63,14 +64,14 @@ task set_out {
 
 // The rack can go from under the pointer, and then nothing says that it has left.
 task forget_pointer {
-  restart on session.phase
+  restart on screen.phase
 
   @hovered = none
 }
 
 // So can the clues, and from under the focus too. They stay through a call and a tangle.
 task forget_lines {
-  restart on session.is_in_play, session.round_id
+  restart on screen.is_in_play, session.round_id
 
   @pointed_line = none
   @focused_line = none
@@ -130,7 +131,7 @@ pub fn use_slot(step: Int) {
   seat = @owner else return
   earlier = @draft
   @on_table.use(step, edit @held)
-  if @draft is some(laid) and laid != earlier and not session.is_behind() {
+  if @draft is some(laid) and laid != earlier and not saves.is_behind(session.history) {
     saves.keep_recipe(session.round_id, seat, laid)
   }
 }

@@ -7,6 +7,7 @@ import ../rules/levels { Level }
 import ../rules/slots { Slots }
 import ./hand
 import ./rewind
+import ./screen
 import ./session
 
 var practice_level = Level.fledgling
@@ -17,7 +18,7 @@ var added: List<Pass> = []
 
 var refused: List<Pass>? = none
 
-pub live is_practice = session.phase == :practicing
+pub live is_practice = screen.phase == :practicing
 pub live level = if @is_practice { @practice_level } else { session.current.level }
 pub live drops = if @is_practice { practice_drops() } else { session.current.round.puzzle.drops }
 pub live laid: Laid = @on_table.seen() else panic("the tray's slots are never face down")
@@ -27,16 +28,16 @@ pub live can_set = @combed_by.size == @level.passes and @uncrossed is none
 pub live has_other_answer = @refused == @combed_by
 
 task start_afresh {
-  restart on session.is_in_tray, @level
+  restart on screen.is_in_tray, @level
 
   @on_table = Slots(Map(), false)
   @added = []
   @refused = none
-  if session.is_in_tray { hand.put_down() }
+  if screen.is_in_tray { hand.put_down() }
 }
 
 task run_combs {
-  run while session.is_in_tray
+  run while screen.is_in_tray
   restart on @combed_by
 
   rewind.show(if rewind.prefers_stillness() { [] } else { @added })

@@ -1,10 +1,10 @@
 // How to play.
 import widgets/dialog
 import ../rules/round { least_prize, points_per_pass, tangle_cost }
-import ../state/session
+import ../state/help_dialog
 
 pub view Help() {
-  <dialog.Dialog class="help" aria-label="The rules" on.close={session.show_help(false)}>
+  <dialog.Dialog class="help" aria-label="The rules" on.close={help_dialog.close()}>
     <h3 tabindex="-1" autofocus>"Name the secret passes, in order"</h3>
     <p>
       "Round drops were combed by a few passes from the rack. Each pass crossed the one before, "
@@ -58,6 +58,6 @@ pub view Help() {
         "wrong call."
       </dd>
     </dl>
-    <button class="primary" on.click={session.show_help(false)}>"Got it"</button>
+    <button class="primary" on.click={help_dialog.close()}>"Got it"</button>
   </dialog.Dialog>
 }

@@ -5,6 +5,7 @@ import ../rules/point { Point, nearest }
 import ../rules/round { Round }
 import ../state/hand
 import ../state/rewind
+import ../state/screen
 import ../state/session
 import ./chalk { ChalkDots, ChalkRings, Forecasts, Tracks }
 import ./cloth { Cloth }
@@ -40,7 +41,7 @@ live span = max(extent, @reach)
 fn prick(event: PointerEvent) {
   if event.width <= 0.0 { return }
   scale = 2.0 * F64(@span) / event.width
-  session.place_needle(Point {
+  screen.place_needle(Point {
     x: nearest(event.x * scale) - @span,
     y: nearest(event.y * scale) - @span,
   })
@@ -58,8 +59,8 @@ fn steer(event: KeyEvent) {
   }
 
   event.prevent_default()
-  from = session.needle else Point {}
-  session.place_needle(Point { x: from.x + dx, y: from.y + dy })
+  from = screen.needle else Point {}
+  screen.place_needle(Point { x: from.x + dx, y: from.y + dy })
 }
 
 pub view Hoop() {
@@ -68,7 +69,7 @@ pub view Hoop() {
 
   <div
     class="hoop"
-    class.ready={session.is_persons_turn}
+    class.ready={screen.is_persons_turn}
     role="button"
     tabindex="0"
     aria-label="The hoop. The arrow keys move the needle."
@@ -78,8 +79,8 @@ pub view Hoop() {
     <div class="layers" style.scale="{F64(extent) / F64(@span)}">
       <Cloth pattern={@pattern} level={session.current.level}/>
       if hand.chalked is some(pass) { <Layer is_round={true}><Tracks pass={pass}/></Layer> }
-      if session.phase == :choosing { <Layer><Needlework/></Layer> }
-      if session.phase is :tangled(seat, _) and rewind.is_at_end {
+      if screen.phase == :choosing { <Layer><Needlework/></Layer> }
+      if screen.phase is :tangled(seat, _) and rewind.is_at_end {
         <Layer>
           <Snarl level={session.current.level} seed={seat + session.current.round.log.size}/>
         </Layer>
@@ -111,7 +112,7 @@ view Needlework() {
     if @picked is some(sewn) { <InFront><Arrowhead sewn={sewn}/></InFront> }
   </g>
   if hand.chalked is some(pass) { <ChalkDots pass={pass} threads={@clues}/> }
-  if session.needle is some(spot) {
+  if screen.needle is some(spot) {
     <Needle key="{spot.x},{spot.y}" spot={spot} seat={session.current.round.turn}/>
   }
 }

@@ -2,6 +2,7 @@
 import ../rules/clues { Clue, Tangle, Thread }
 import ../rules/round { Entry }
 import ../state/hand
+import ../state/screen
 import ../state/session
 import ../words
 
@@ -55,8 +56,8 @@ view TangleLine(tangle: Tangle, index: Int) {
 
   <span class="clue">"Called {@called}. {words.snag(tangle)}"</span>
   <ClueMark clue={:tangle(tangle)} index={index}/>
-  if session.phase is :choosing | :tangled(_, _) {
-    <button class="link" on.click={session.look_at_tangle(index)}>"Look again"</button>
+  if screen.phase is :choosing | :tangled(_, _) {
+    <button class="link" on.click={screen.look_at_tangle(index)}>"Look again"</button>
   }
 }
 

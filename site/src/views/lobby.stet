@@ -2,7 +2,10 @@
 import icons { Icon }
 import ../rules/record { most_seats, seating }
 import ../rules/rivals { Rival }
+import ../state/help_dialog
+import ../state/new_game
 import ../state/saves
+import ../state/screen
 import ../state/session
 import ./portrait { Portrait }
 
@@ -26,7 +29,7 @@ fn invite(rival: Rival, is_invited: Bool) {
 }
 
 pub view Lobby() {
-  <form class="lobby" on.submit={session.new_game(seating(@names, @chosen), @takes_turns)}>
+  <form class="lobby" on.submit={new_game.begin(seating(@names, @chosen), @takes_turns)}>
     <h1>"Uncomb " <em>"the"</em> " Feather"</h1>
     <p class="pitch">
       "These feathers began as round drops of ink. Race your rivals to name the comb strokes "
@@ -43,8 +46,8 @@ pub view Lobby() {
       if saves.has_game {
         <button type="button" on.click={session.resume()}>"Resume your game"</button>
       }
-      <button type="button" on.click={session.practice()}>"Practice combing"</button>
-      <button type="button" class="ghost" on.click={session.show_help(true)}>"How to play"</button>
+      <button type="button" on.click={screen.practice()}>"Practice combing"</button>
+      <button type="button" class="ghost" on.click={help_dialog.open()}>"How to play"</button>
     </div>
   </form>
 }

@@ -2,6 +2,8 @@
 import widgets/tabs
 import ../rules/levels { Level }
 import ../state/hand
+import ../state/help_dialog
+import ../state/screen
 import ../state/session
 import ../state/tray
 import ./combing { Tray }
@@ -20,15 +22,15 @@ pub view Panel() {
       "Round {Int(@level) + 1} of {Level.all.size} · worth {session.current.round.prize()} points"
     </Heading>
     <div id="news" class="news"><Seats/><Prompt/></div>
-    if session.phase == :choosing {
+    if screen.phase == :choosing {
       <Rack rack={session.current.round.puzzle.rack}/>
       if hand.owner is some(seat) { <Draft seat={seat}/> }
-    } else if session.phase == :combing {
+    } else if screen.phase == :combing {
       <Tray/>
-    } else if session.is_in_play {
+    } else if screen.is_in_play {
       <Replay/>
     }
-    if session.phase == :won { <Gallery/> } else if session.is_in_play { <Ledger/> }
+    if screen.phase == :won { <Gallery/> } else if screen.is_in_play { <Ledger/> }
   </div>
 }
 
@@ -55,7 +57,7 @@ view Heading(title: Str, children: view()) {
       <h1>{title}</h1>
       <p class="aside stakes">children()</p>
     </div>
-    <button class="ghost small" on.click={session.show_help(true)}>"How to play"</button>
+    <button class="ghost small" on.click={help_dialog.open()}>"How to play"</button>
     <button class="ghost small" on.click={session.leave()}>"Menu"</button>
   </header>
 }

@@ -2,11 +2,13 @@
 import ../banter { Mood, remark }
 import ../rules/clues { Tangle }
 import ../rules/round { tangle_cost }
+import ../state/new_game
+import ../state/screen
 import ../state/session
 import ../words
 import ./portrait { Portrait }
 
-live latest_thread: Text? = if session.phase != :won
+live latest_thread: Text? = if screen.phase != :won
     and session.current.round.log.last() is some(entry)
     and entry.clue is :thread(thread) {
   "{session.player(entry.seat).name} sewed pass {thread.step + 1}: {words.journey(thread.path)}."
@@ -16,7 +18,7 @@ live latest_thread: Text? = if session.phase != :won
 
 // The tray takes its focus with it when a pattern is set, so this card picks it up.
 pub view Prompt() {
-  live is_combed = session.phase == :choosing and session.current.round.comber is not none
+  live is_combed = screen.phase == :choosing and session.current.round.comber is not none
 
   <section class="patch prompt" tabindex="-1" autofocus={@is_combed}>
     <div><Status/><LatestThread/></div>
@@ -26,7 +28,7 @@ pub view Prompt() {
 
 view Status() {
   <div role="status">
-    match session.phase {
+    match screen.phase {
       :lobby | :practicing | :choosing => <Turn/>
       :looking_away => <h3>{words.look_away(session.mover)}</h3>
       :combing => {
@@ -48,9 +50,9 @@ view Status() {
 
 view Turn() {
   <h3>{words.whose_turn(session.mover)}</h3>
-  if not session.is_persons_turn {
+  if not screen.is_persons_turn {
     if @latest_thread is none { <p>"Try out the combs while you wait."</p> }
-  } else if session.needle is none {
+  } else if screen.needle is none {
     <p>"Push the needle into any spot in the hoop, or call a recipe."</p>
   } else {
     <p>"Follow this speck through which pass? Everyone will see."</p>
@@ -60,7 +62,7 @@ view Turn() {
 // A screen reader is told of each thread once, though it's only shown while a rival thinks. The key
 // makes a thread news even if its words are the same as the last one's.
 view LatestThread() {
-  if session.phase == :choosing and not session.is_persons_turn and @latest_thread is some(news) {
+  if screen.phase == :choosing and not screen.is_persons_turn and @latest_thread is some(news) {
     <p aria-hidden="true">{news}</p>
   }
   <div role="status" class="sr-only">
@@ -86,37 +88,35 @@ view Won() {
 }
 
 view Choices() {
-  if session.is_persons_turn {
+  if screen.is_persons_turn {
     for step in 0..session.current.round.puzzle.secret.size {
       <button
-        class.primary={session.needle is not none}
-        disabled={session.needle is none}
+        class.primary={screen.needle is not none}
+        disabled={screen.needle is none}
         on.click={session.ask(step)}
       >
         "Sew pass {step + 1}"
       </button>
     }
-  } else if session.phase == :looking_away {
-    <button class="primary" autofocus on.click={session.start_combing()}>"Start combing"</button>
-  } else if session.phase is :tangled(_, _) {
-    <button class="primary" autofocus on.click={session.smooth_out()}>
-      "Back to the feathers"
-    </button>
+  } else if screen.phase == :looking_away {
+    <button class="primary" autofocus on.click={screen.start_combing()}>"Start combing"</button>
+  } else if screen.phase is :tangled(_, _) {
+    <button class="primary" autofocus on.click={screen.smooth_out()}>"Back to the feathers"</button>
   } else if session.current.is_over() {
     <button
       class="primary"
       autofocus
-      on.click={session.new_game(session.players, session.current.takes_turns)}
+      on.click={new_game.begin(session.players, session.current.takes_turns)}
     >
       "Play again"
     </button>
-  } else if session.phase == :won {
+  } else if screen.phase == :won {
     <button class="primary" autofocus on.click={session.next_round()}>"Next round"</button>
   }
 }
 
 view Banter() {
-  live cue: (Int, Mood) = match session.phase {
+  live cue: (Int, Mood) = match screen.phase {
     :lobby | :practicing | :looking_away | :combing | :choosing => (session.movers_seat, :thinking)
     :calling => (session.current.round.turn, :calling)
     :tangled(seat, _) => (seat, :tangled)

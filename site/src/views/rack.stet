@@ -3,6 +3,7 @@ import ../picture/marbling { path_through }
 import ../picture/tracks { stripe, teeth, track }
 import ../rules/combs { Heading, Motion, Pass }
 import ../state/hand
+import ../state/screen
 import ../state/session
 import ../words
 
@@ -17,7 +18,7 @@ table arrow(motion: Motion, heading: Heading) -> Str {
 
 fn hint() -> Str {
   pass = hand.chalked else return "Pick up a comb to chalk its tracks on the hoop."
-  if session.is_in_tray { return "Ink goes furthest under a tooth." }
+  if screen.is_in_tray { return "Ink goes furthest under a tooth." }
   for entry in session.current.round.log {
     if entry.clue is :thread(thread) and thread.could_follow(pass.heading) {
       return "A thread that fits ends in the middle of its ring."
@@ -78,7 +79,7 @@ pub view Draft(seat: Int) {
       </button>
     }
     <ShelfButton
-      disabled={hand.recipe is none or not session.is_persons_turn}
+      disabled={hand.recipe is none or not screen.is_persons_turn}
       on.click={if hand.recipe is some(recipe) { session.call(recipe) }}
     >
       "Call it!"

@@ -1,7 +1,7 @@
 // The recipe that was called, with a slider to run it by hand once it has played.
 import ../rules/combs { whole }
 import ../state/rewind
-import ../state/session
+import ../state/screen
 import ./rack { Swatch }
 
 pub view Replay() {
@@ -9,7 +9,7 @@ pub view Replay() {
 
   <section class="replay">
     <h2>
-      if session.phase == :won { "The recipe" } else { "The call" }
+      if screen.phase == :won { "The recipe" } else { "The call" }
     </h2>
     <ol>
       for step, pass in rewind.recipe key step {
@@ -19,7 +19,7 @@ pub view Replay() {
         </li>
       }
     </ol>
-    if session.phase != :calling {
+    if screen.phase != :calling {
       <label class="aside">
         "Run the combs by hand"
         <input
@@ -37,7 +37,7 @@ pub view Replay() {
 
 // `undone_first` is how many passes were run backward before this one.
 fn verdict(undone_first: Int) -> Str {
-  :tangled(_, tangle) = session.phase else return ""
+  :tangled(_, tangle) = screen.phase else return ""
   if undone_first < tangle.lifted {
     " lifted"
   } else if undone_first == tangle.lifted {
