@@ -5,7 +5,7 @@ import widgets/toasts
 import ./rules/game { Game }
 import ./rules/record { Record }
 import ./rules/round { Round }
-import ./state/hand
+import ./state/drafting
 import ./state/help_dialog
 import ./state/new_game
 import ./state/rival_turn
@@ -37,14 +37,14 @@ claim never uses session.sew except [session.ask, rival_turn.take_turn]
 // `leave` is listed because it stops a call that's under way.
 claim never uses session.try_call except [session.call, rival_turn.take_turn, session.leave]
 
-// Only a new game, a move or a changed recipe writes to the browser's storage.
-claim never uses Storage.set except [new_game.replace_game, session.save, saves.keep_recipe]
+// Only a new game, a move or a changed draft writes to the browser's storage.
+claim never uses Storage.set except [new_game.replace_game, session.save, saves.keep_draft]
 claim never uses saves.keep_game except [new_game.replace_game, session.save]
 claim never uses new_game.replace_game except [new_game.start]
-claim never uses saves.keep_recipe except [hand.use_slot]
+claim never uses saves.keep_draft except [drafting.use_slot]
 
-// A tab that has fallen behind saves no recipe, and no move that's too late.
-claim before saves.keep_recipe(_, _, _) { saves.is_behind returned false }
+// A tab that has fallen behind saves no draft, and no move that's too late.
+claim before saves.keep_draft(_, _, _) { saves.is_behind returned false }
 claim before session.save(saved) { last saves.is_too_late(saved, _) returned false }
 
 // A new game doesn't replace an unfinished one unless the player agrees.

@@ -1,7 +1,7 @@
-// Whether a recipe fits a clue. It's handed only the clue and the slots, and never the secret.
+// Whether a draft fits a clue. It's handed only the clue and the draft, and never the secret.
 import ./clues { Clue, Tangle, Thread }
 import ./combs { Pass, pass_runs_its_way }
-import ./drafts { Laid }
+import ./drafts { Draft }
 import ./round { Round }
 
 // The red dot in the middle of a chalk ring.
@@ -13,9 +13,9 @@ pub table Mark | label: Str {
 }
 
 // Returns none if it takes more combs to tell.
-pub fn mark(clue: Clue, laid: Laid) -> Mark? {
+pub fn mark(clue: Clue, draft: Draft) -> Mark? {
   claim if clue is :thread(thread) {
-    if laid.get(thread.step) is some(pass) {
+    if draft.get(thread.step) is some(pass) {
       result == if ends_on_dot(thread, pass) { Mark.fits } else { Mark.misfit }
     } else {
       result is none
@@ -23,32 +23,32 @@ pub fn mark(clue: Clue, laid: Laid) -> Mark? {
   }
 
   claim if clue is :tangle(tangle) and 0 <= tangle.lifted < tangle.call.size {
-    (result == :misfit) == goes_against(tangle, laid)
-      and (result == :fits) == (not goes_against(tangle, laid) and covers(tangle, laid))
+    (result == :misfit) == goes_against(tangle, draft)
+      and (result == :fits) == (not goes_against(tangle, draft) and covers(tangle, draft))
   }
 
   match clue {
-    :thread(thread) => mark_thread(thread, laid)
-    :tangle(tangle) => mark_tangle(tangle, laid)
+    :thread(thread) => mark_thread(thread, draft)
+    :tangle(tangle) => mark_tangle(tangle, draft)
   }
 }
 
-fn mark_thread(thread: Thread, laid: Laid) -> Mark? {
-  pass = try laid.get(thread.step)
+fn mark_thread(thread: Thread, draft: Draft) -> Mark? {
+  pass = try draft.get(thread.step)
   is_on_dot = pass.forward(thread.start()).is_within(dot_radius, thread.end())
   if thread.could_follow(pass.heading) and is_on_dot { :fits } else { :misfit }
 }
 
-fn mark_tangle(tangle: Tangle, laid: Laid) -> Mark? {
+fn mark_tangle(tangle: Tangle, draft: Draft) -> Mark? {
   snagged = tangle.call.size - 1 - tangle.lifted
   var is_filled = true
   for step in snagged..tangle.call.size {
-    invariant is_filled == every earlier in snagged..step { laid.has(earlier) }
+    invariant is_filled == every earlier in snagged..step { draft.has(earlier) }
     invariant every earlier in snagged..step {
-      if laid.get(earlier) is some(kept) { (kept == tangle.call[earlier]) == (earlier > snagged) }
+      if draft.get(earlier) is some(kept) { (kept == tangle.call[earlier]) == (earlier > snagged) }
     }
 
-    pass = laid.get(step) else {
+    pass = draft.get(step) else {
       is_filled = false
       continue
     }
@@ -69,39 +69,39 @@ spec fn ends_on_dot(thread: Thread, pass: Pass) -> Bool {
   runs_its_way and dx * dx + dy * dy <= 66 * 66
 }
 
-spec fn goes_against(tangle: Tangle, laid: Laid) -> Bool {
+spec fn goes_against(tangle: Tangle, draft: Draft) -> Bool {
   first_lifted = tangle.call.size - tangle.lifted
-  laid.get(first_lifted - 1) == tangle.call[first_lifted - 1]
+  draft.get(first_lifted - 1) == tangle.call[first_lifted - 1]
     or any step in first_lifted..tangle.call.size {
-      laid.get(step) is some(pass) and pass != tangle.call[step]
+      draft.get(step) is some(pass) and pass != tangle.call[step]
     }
 }
 
-spec fn covers(tangle: Tangle, laid: Laid) -> Bool {
-  every step in tangle.call.size - tangle.lifted - 1..tangle.call.size { laid.has(step) }
+spec fn covers(tangle: Tangle, draft: Draft) -> Bool {
+  every step in tangle.call.size - tangle.lifted - 1..tangle.call.size { draft.has(step) }
 }
 
-// Nobody is put off a recipe that's right as far as it goes, and the whole secret fits every clue.
-pub proof fn right_combs_fit(played: Round, index: Int, laid: Laid) {
+// Nobody is put off a draft that's right as far as it goes, and the whole secret fits every clue.
+pub proof fn right_combs_fit(played: Round, index: Int, draft: Draft) {
   require 0 <= index < played.log.size
   require every step, pass in played.puzzle.secret {
-    laid.get(step) is none or laid.get(step) == pass
+    draft.get(step) is none or draft.get(step) == pass
   }
 
   spec clue = played.log[index].clue
   spec secret = played.puzzle.secret
-  claim mark(clue, laid) != :misfit
-  claim if every step in 0..secret.size { laid.has(step) } { mark(clue, laid) == :fits }
+  claim mark(clue, draft) != :misfit
+  claim if every step in 0..secret.size { draft.has(step) } { mark(clue, draft) == :fits }
 
-  if clue is :thread(thread) and laid.has(thread.step) {
-    right_comb_fits_thread(thread, secret, laid)
+  if clue is :thread(thread) and draft.has(thread.step) {
+    right_comb_fits_thread(thread, secret, draft)
   }
 }
 
 // The right comb fits its thread, whatever is in the other slots.
-pub proof fn right_comb_fits_thread(thread: Thread, secret: [Pass], laid: Laid) {
-  require Clue.thread(thread).is_true_of(secret) and laid.get(thread.step) == secret[thread.step]
-  claim mark(:thread(thread), laid) == :fits
+pub proof fn right_comb_fits_thread(thread: Thread, secret: [Pass], draft: Draft) {
+  require Clue.thread(thread).is_true_of(secret) and draft.get(thread.step) == secret[thread.step]
+  claim mark(:thread(thread), draft) == :fits
 
   prove thread.end() == secret[thread.step].forward(thread.start())
 

@@ -5,7 +5,7 @@ import ./record { Event, Record }
 // All that a browser keeps.
 pub data Saves { game: Record, drafts: Drafts }
 
-// Only one round's recipes are kept, so those of a round that isn't saved yet may have to wait.
+// Only one round's drafts are kept, so those of a round that isn't saved yet may have to wait.
 pub fn Saves.has_room_for(self, others: Drafts) -> Bool {
   round = round_of(@game)
   others.is_for(round) or not @drafts.is_for(round)
@@ -50,11 +50,11 @@ pub fn Unsaved.latest_game(self, stored: Saves) -> Record {
   if @is_behind(stored) { stored.game } else { @wanted.game }
 }
 
-// The same for this round's recipes. Of two for the same person, the later one is kept.
+// The same for this round's drafts. Of two for the same person, the later one is kept.
 pub fn Unsaved.latest_drafts(self, stored: Saves, round: RoundId) -> Drafts {
   claim if @is_behind(stored) { result == stored.drafts }
 
-  // A recipe that another tab has saved since is never undone.
+  // A draft that another tab has saved since is never undone.
   claim every seat: Int {
     saved = stored.drafts.get(round, seat)
     if stored.drafts.is_for(round) and saved != @left.drafts.get(round, seat) {

@@ -1,14 +1,14 @@
-// The game and the recipes that the browser keeps for all its tabs, and any that it wouldn't keep.
+// The game and the drafts that the browser keeps for all its tabs, and any that it wouldn't keep.
 import json
 import storage
-import ../rules/drafts { Drafts, Laid, RoundId, round_of }
+import ../rules/drafts { Drafts, Draft, RoundId, round_of }
 import ../rules/record { Event, Record }
 import ../rules/saving { Saves, Unsaved }
 
 const game_key = "game"
 const drafts_key = "drafts"
 
-// Recipes are saved apart from the game, so that laying a comb can't write over a move.
+// Drafts are saved apart from the game, so that laying a comb can't write over a move.
 live game_slot = storage.slot(game_key, Record {})
 live drafts_slot = storage.slot(drafts_key, Drafts())
 
@@ -47,7 +47,7 @@ pub fn catch_up() -> Record {
   latest_game()
 }
 
-// Any recipes that couldn't be saved before are saved with it.
+// Any drafts that couldn't be saved before are saved with it.
 pub fn keep_game(game: Record) {
   wanted = Saves { game, drafts: latest_drafts(round_of(game)) }
   var left = stored()
@@ -56,9 +56,9 @@ pub fn keep_game(game: Record) {
   @unsaved = Unsaved.between(wanted, left)
 }
 
-pub fn keep_recipe(round: RoundId, seat: Int, laid: Laid) {
+pub fn keep_draft(round: RoundId, seat: Int, draft: Draft) {
   var wanted = Saves { game: latest_game(), drafts: latest_drafts(round) }
-  wanted.drafts.put(round, seat, laid)
+  wanted.drafts.put(round, seat, draft)
   var left = stored()
   write_drafts(wanted.drafts, edit left)
   @unsaved = Unsaved.between(wanted, left)

@@ -1,17 +1,17 @@
 // The tray, where someone combs round drops into a pattern of their own. It has slots of its own,
-// so that nothing laid here can be saved as a recipe, or turn up in one.
+// so that nothing laid here can be saved, or turn up in anyone's draft for the round.
 import ../rules/combs { Pass }
-import ../rules/drafts { Laid, first_uncrossed, in_line }
+import ../rules/drafts { Draft }
 import ../rules/game { practice_drops }
 import ../rules/levels { Level }
-import ../rules/slots { Slots }
+import ../rules/slots { Slots, first_uncrossed, in_line }
 import ./hand
 import ./rewind
 import ./screen
 import ./session
 
 var practice_level = Level.fledgling
-var on_table = Slots(Map(), false)
+var slots = Slots(Map(), false)
 
 // The passes that the latest comb added to the end of the line.
 var added: List<Pass> = []
@@ -21,19 +21,19 @@ var refused: List<Pass>? = none
 pub live is_practice = screen.phase == :practicing
 pub live level = if @is_practice { @practice_level } else { session.current.level }
 pub live drops = if @is_practice { practice_drops() } else { session.current.round.puzzle.drops }
-pub live laid: Laid = @on_table.seen() else panic("the tray's slots are never face down")
-pub live combed_by = in_line(@laid, @level.passes)
-pub live uncrossed: Int? = if @is_practice { none } else { first_uncrossed(@laid, @level.passes) }
+pub live draft: Draft = @slots.seen() else panic("the tray's slots are never face down")
+pub live combed_by = in_line(@draft, @level.passes)
+pub live uncrossed: Int? = if @is_practice { none } else { first_uncrossed(@draft, @level.passes) }
 pub live can_set = @combed_by.size == @level.passes and @uncrossed is none
 pub live has_other_answer = @refused == @combed_by
 
 task start_afresh {
   restart on screen.is_in_tray, @level
 
-  @on_table = Slots(Map(), false)
+  @slots = Slots(Map(), false)
   @added = []
   @refused = none
-  if screen.is_in_tray { hand.put_down() }
+  if screen.is_in_tray { hand.clear() }
 }
 
 task run_combs {
@@ -50,7 +50,7 @@ pub fn use_slot(step: Int) {
   claim never uses Storage.set
 
   earlier = @combed_by
-  hand.use_on(edit @on_table, step)
+  hand.use_on(edit @slots, step)
   @added = if @combed_by.starts_with(earlier) { @combed_by[earlier.size..] } else { [] }
 }
 

@@ -38,7 +38,7 @@ pub view Tray() {
   <Rack rack={tray.level.rack()}/>
   <SlotShelf title="Your pattern" advice={@advice} is_warning={warning() is not none}>
     for step in 0..tray.level.passes {
-      <Slot step={step} laid={tray.laid.get(step)} on.use={tray.use_slot(step)}/>
+      <Slot step={step} comb={tray.draft.get(step)} on.use={tray.use_slot(step)}/>
     }
     if not tray.is_practice {
       <ShelfButton disabled={not tray.can_set} on.click={tray.set_pattern()}>

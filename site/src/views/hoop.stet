@@ -7,6 +7,7 @@ import ../state/hand
 import ../state/rewind
 import ../state/screen
 import ../state/session
+import ../state/spotlight
 import ./chalk { ChalkDots, ChalkRings, Forecasts, Tracks }
 import ./cloth { Cloth }
 import ./frame { Layer, extent }
@@ -92,8 +93,8 @@ pub view Hoop() {
 // Each part is drawn for all the threads before the next is, so that no line crosses a number, and
 // only arrowheads lie over the rings.
 view Needlework() {
-  live lit = hand.spotlight else (session.current.round.log.size - 1)
-  live picked: Sewn? = @threads.first_where(sewn => sewn.clue == hand.spotlight)
+  live lit = spotlight.log_index else (session.current.round.log.size - 1)
+  live picked: Sewn? = @threads.first_where(sewn => sewn.clue == spotlight.log_index)
   live clues = @threads.map(sewn => sewn.thread)
 
   if hand.chalked is some(pass) { <Forecasts pass={pass} threads={@clues}/> }
@@ -117,4 +118,4 @@ view Needlework() {
   }
 }
 
-fn is_faint(sewn: Sewn) -> Bool { hand.spotlight is some(clue) and clue != sewn.clue }
+fn is_faint(sewn: Sewn) -> Bool { spotlight.log_index is some(clue) and clue != sewn.clue }

@@ -1,9 +1,10 @@
-// The round's clues in words, newest first, and whether the recipe in the slots fits each.
+// The round's clues in words, newest first, and whether the draft in the slots fits each.
 import ../rules/clues { Clue, Tangle, Thread }
 import ../rules/round { Entry }
-import ../state/hand
+import ../state/drafting
 import ../state/screen
 import ../state/session
+import ../state/spotlight
 import ../words
 
 pub view Ledger() {
@@ -31,10 +32,10 @@ view Line(entry: Entry, index: Int) {
   <li
     class="seat-{entry.seat}"
     tabindex="-1"
-    on.pointerenter={if not event.touch { hand.point_at_line(@picks) }}
-    on.pointerleave={if not event.touch { hand.point_at_line(none) }}
-    on.focusin={hand.focus_line(@picks)}
-    on.focusout={hand.focus_line(none)}
+    on.pointerenter={if not event.touch { spotlight.point_at_line(@picks) }}
+    on.pointerleave={if not event.touch { spotlight.point_at_line(none) }}
+    on.focusin={spotlight.focus_line(@picks)}
+    on.focusout={spotlight.focus_line(none)}
   >
     <strong>{session.player(entry.seat).name}</strong>
     match entry.clue {
@@ -62,7 +63,7 @@ view TangleLine(tangle: Tangle, index: Int) {
 }
 
 view ClueMark(clue: Clue, index: Int) {
-  live mark = hand.mark(clue)
+  live mark = drafting.mark(clue)
 
   <span id="mark-{index}" class="mark" class.misfit={@mark == :misfit}>{@mark?.label else ""}</span>
 }

@@ -1,7 +1,7 @@
 // Everything beside the hoop during a game or practice.
 import widgets/tabs
 import ../rules/levels { Level }
-import ../state/hand
+import ../state/drafting
 import ../state/help_dialog
 import ../state/screen
 import ../state/session
@@ -11,7 +11,7 @@ import ./gallery { Gallery }
 import ./ledger { Ledger }
 import ./portrait { Portrait }
 import ./prompt { Prompt }
-import ./rack { Draft, Rack }
+import ./rack { DraftShelf, Rack }
 import ./replay { Replay }
 
 pub view Panel() {
@@ -24,7 +24,7 @@ pub view Panel() {
     <div id="news" class="news"><Seats/><Prompt/></div>
     if screen.phase == :choosing {
       <Rack rack={session.current.round.puzzle.rack}/>
-      if hand.owner is some(seat) { <Draft seat={seat}/> }
+      if drafting.owner is some(seat) { <DraftShelf seat={seat}/> }
     } else if screen.phase == :combing {
       <Tray/>
     } else if screen.is_in_play {

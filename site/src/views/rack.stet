@@ -2,6 +2,7 @@
 import ../picture/marbling { path_through }
 import ../picture/tracks { stripe, teeth, track }
 import ../rules/combs { Heading, Motion, Pass }
+import ../state/drafting
 import ../state/hand
 import ../state/screen
 import ../state/session
@@ -55,33 +56,29 @@ pub view Rack(rack: List<Pass>) {
 }
 
 fn advice() -> Text {
-  step = hand.uncrossed else return "Each pass crosses the last, and none repeats."
+  step = drafting.uncrossed else return "Each pass crosses the last, and none repeats."
   "Passes {step + 1} and {step + 2} don’t cross, so this can’t win."
 }
 
-pub view Draft(seat: Int) {
+pub view DraftShelf(seat: Int) {
   live owner = session.player(seat)
   live title = if session.is_shared { words.whose_recipe(@owner) } else { "Your recipe" }
-  live passes = session.current.round.puzzle.secret.size
 
-  <SlotShelf title={@title} advice={advice()} is_warning={hand.uncrossed is not none}>
-    if hand.draft is some(laid) {
-      for step in 0..@passes {
-        <Slot key={seat} step={step} laid={laid.get(step)} on.use={hand.use_slot(step)}/>
+  <SlotShelf title={@title} advice={advice()} is_warning={drafting.uncrossed is not none}>
+    if drafting.draft is some(draft) {
+      for step in 0..drafting.passes {
+        <Slot key={seat} step={step} comb={draft.get(step)} on.use={drafting.use_slot(step)}/>
       }
     } else {
       <button
         class="plain face-down"
-        style.grid-column-end="span {@passes}"
-        on.click={hand.show_recipe()}
+        style.grid-column-end="span {drafting.passes}"
+        on.click={drafting.show()}
       >
         {words.show_recipe(@owner)}
       </button>
     }
-    <ShelfButton
-      disabled={hand.recipe is none or not screen.is_persons_turn}
-      on.click={if hand.recipe is some(recipe) { session.call(recipe) }}
-    >
+    <ShelfButton disabled={not drafting.can_call} on.click={drafting.make_call()}>
       "Call it!"
     </ShelfButton>
   </SlotShelf>
@@ -101,18 +98,18 @@ pub view ShelfButton(children: view(), ...button) {
   <button class="primary call" ...>children()</button>
 }
 
-pub view Slot(step: Int, laid: Pass?, on.use) {
-  live contents = laid.map(pass => pass.label()) else "empty"
+pub view Slot(step: Int, comb: Pass?, on.use) {
+  live contents = comb.map(pass => pass.label()) else "empty"
 
   <button
     class="plain slot"
-    class.comb={laid is not none}
+    class.comb={comb is not none}
     class.inviting={hand.held is not none}
     aria-label="Pass {step + 1}: {@contents}"
     on.click={on.use()}
   >
     <span class="ordinal">"{step + 1}"</span>
-    if laid is some(pass) {
+    if comb is some(pass) {
       <Swatch pass={pass}/>
     } else if hand.held is not none {
       "Lay it here"
