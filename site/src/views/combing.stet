@@ -5,7 +5,8 @@ import ../state/tray
 import ./chalk { Tracks }
 import ./cloth { Cloth }
 import ./frame { Frame, Layer }
-import ./rack { Rack, ShelfButton, Slot, SlotShelf }
+import ./rack { Rack }
+import ./slot_shelf { ShelfButton, Slot, SlotShelf }
 
 // The drops are for the comber's eyes alone, so they wait until the others have looked away.
 pub view BareHoop() {

@@ -7,11 +7,12 @@ import ../state/screen
 import ../state/session
 import ../state/tray
 import ./combing { Tray }
+import ./draft_shelf { DraftShelf }
 import ./gallery { Gallery }
 import ./ledger { Ledger }
 import ./portrait { Portrait }
 import ./prompt { Prompt }
-import ./rack { DraftShelf, Rack }
+import ./rack { Rack }
 import ./replay { Replay }
 
 pub view Panel() {

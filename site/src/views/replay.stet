@@ -2,7 +2,7 @@
 import ../rules/combs { whole }
 import ../state/rewind
 import ../state/screen
-import ./rack { Swatch }
+import ./swatch { Swatch }
 
 pub view Replay() {
   live passes = rewind.recipe.size

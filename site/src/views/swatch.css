@@ -1,0 +1,10 @@
+svg { flex: none; width: var(--swatch, 2.8rem); aspect-ratio: 1 }
+.caption span { white-space: nowrap }
+
+@media (max-width: 1180px) {
+  .caption span { display: block }
+}
+
+@media (max-width: 480px) {
+  svg { width: 2.2rem }
+}
