@@ -1,14 +1,12 @@
 import test_tabs { BrowserTab, css, wait }
 import ./helpers {
-  call, drawn, headline, lay, open_game, puzzle_of, rounds_won, seed, sew_from_middle,
+  call, come_back, drawn, first_round_miss, first_secret, headline, last_secret, lay, open_game,
+  puzzle_of, resume_from_menu, rounds_won, seed, sew_from_middle,
 }
 import ./rules/game { Game }
 import ./rules/record { Event }
 
 with test_tabs
-
-const right_call: List<Text> = ["Wide pull down", "Wide pull right"]
-const wrong_call: List<Text> = ["Close pull down", "Wide pull right"]
 
 // How far the first drop's drawn edge strays from its circle.
 fn wobble(tab: BrowserTab) -> F64 {
@@ -25,7 +23,7 @@ test "the right call runs backward, last pass first, into circles, and only then
   tab = open_game(["Ada", "Bo"])
   sew_from_middle(tab, 1)
   expect wobble(tab) > 1000.0
-  call(tab, right_call)
+  call(tab, first_secret)
   wait(1500ms)
   expect tab.name_of(css(".replay [aria-current=true]")) == "Wide pull right"
   expect tab.count(css(".moving-comb")) == 1
@@ -43,7 +41,7 @@ test "the right call runs backward, last pass first, into circles, and only then
 test "a wrong call tangles, costs three points and shows the table where it snagged" {
   tab = open_game(["Ada", "Bo"])
   feathered = wobble(tab)
-  call(tab, wrong_call)
+  call(tab, first_round_miss)
   wait(6s)
   tangled = wobble(tab)
   expect tangled > 400.0 and tangled != feathered and tab.count(css(".strand")) > 0
@@ -84,10 +82,9 @@ test "half a recipe can't be called" {
 
 test "leaving in the middle of a call neither takes it back nor counts it twice" {
   tab = open_game(["Ada", "Bo"])
-  call(tab, wrong_call)
+  call(tab, first_round_miss)
   wait(1s)
-  if each(true, false) { tab.reload() } else { tab.click("Menu") }
-  tab.click("Resume your game")
+  if each(true, false) { come_back(tab) } else { resume_from_menu(tab) }
   wait(6s)
   expect headline(tab) == "Bo’s turn" and tab.texts(css(".score")) == ["-3", "0"]
 }
@@ -95,7 +92,7 @@ test "leaving in the middle of a call neither takes it back nor counts it twice"
 test "the slider combs the circles back into feathers" {
   tab = open_game(["Ada"])
   feathered = wobble(tab)
-  call(tab, right_call)
+  call(tab, first_secret)
   wait(6s)
 
   // A fiftieth of the first pass moves no speck more than 64.
@@ -109,7 +106,7 @@ test "the slider combs the circles back into feathers" {
 
 test "a tangle's loose threads show only at the slider's end, and sliding changes no verdict" {
   tab = open_game(["Ada", "Bo"])
-  call(tab, wrong_call)
+  call(tab, first_round_miss)
   wait(6s)
   expect tab.texts(css(".replay h2")) == ["The call"] and tab.count(css(".strand")) == 9
   for (progress, strands) in [(1000, 0), (2000, 9)] {
@@ -122,7 +119,7 @@ test "a tangle's loose threads show only at the slider's end, and sliding change
 
 test "the right call's cards are the recipe, and have no verdicts" {
   tab = open_game(["Ada", "Bo"])
-  call(tab, right_call)
+  call(tab, first_secret)
   wait(6s)
   expect tab.is_visible("Every speck is back in its drop.")
   expect tab.texts(css(".replay h2")) == ["The recipe"]
@@ -133,7 +130,7 @@ test "the last round ends the game, and another can begin" {
   set_time_limit(2m)
   tab = open_game(["Ada", "Bo"], events: rounds_won(4))
   tab.set_reduced_motion(true)
-  call(tab, ["Fine wave right", "Close wave down", "Wide zigzag right", "Wide wave down"])
+  call(tab, last_secret)
   wait(6s)
   expect tab.texts(css(".score")) == ["45", "35"]
   expect tab.is_visible("Ada won the game, with 45 points.")
@@ -156,8 +153,7 @@ test "the fullest table and rack fit a small phone, with the heading clear of th
   set_time_limit(2m)
   tab = open_game(["Wilhelmina W", "Bartholomew", "Cy", "Di"], events: rounds_won(3))
   tab.resize(340, 640)
-  tab.click("Menu")
-  tab.click("Resume your game")
+  resume_from_menu(tab)
   wait(1s)
   expect not tab.overflows_horizontally(css("html"))
     and not tab.overflows_horizontally(css(".panel"))

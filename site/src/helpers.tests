@@ -1,5 +1,5 @@
 import json
-import test_tabs { BrowserTab, css, open_tab }
+import test_tabs { BrowserTab, css, open_tab, wait }
 import ./rules/combs { Pass, uncomb }
 import ./rules/drops { Drop }
 import ./rules/game { Game }
@@ -13,6 +13,22 @@ import ./rules/rivals { Rival }
 // by hand. The teeth are 5600 apart, and one runs through the middle of the hoop.
 pub const seed = 9
 
+pub const first_secret: List<Text> = ["Wide pull down", "Wide pull right"]
+pub const second_secret: List<Text> = ["Close pull up", "Wide pull left", "Wide zigzag up"]
+
+pub const last_secret: List<Text> = [
+  "Fine wave right", "Close wave down", "Wide zigzag right", "Wide wave down",
+]
+
+// In each of these calls, the last pass lifts and the one before it snags.
+pub const first_round_miss: List<Text> = ["Close pull down", "Wide pull right"]
+pub const second_round_miss: List<Text> = ["Wide pull up", "Close pull left", "Wide zigzag up"]
+
+// This can be set in the second round.
+pub const adas_pattern: List<Text> = ["Close zigzag left", "Wide pull up", "Wide pull left"]
+
+pub const refusal = "Another tab has played since, so that move wasn’t made."
+
 pub fn open_game(names: [Text], rivals: List<Rival> = [], events: List<Event> = []) -> BrowserTab {
   resume_game(Record { seed, players: seating(names, rivals), events })
 }
@@ -25,8 +41,27 @@ pub fn resume_game(saved: Record) -> BrowserTab {
   tab
 }
 
+// Ada and Bo's second round, with her about to comb.
+pub fn open_tray() -> BrowserTab {
+  tab = resume_game(taking_turns(["Ada", "Bo"]))
+  tab.click("Start combing")
+  tab
+}
+
+// The same, just after she has set her pattern.
+pub fn open_combed() -> BrowserTab {
+  tab = open_tray()
+  set_pattern(tab, adas_pattern)
+  tab
+}
+
 pub fn come_back(tab: BrowserTab) {
   tab.reload()
+  tab.click("Resume your game")
+}
+
+pub fn resume_from_menu(tab: BrowserTab) {
+  tab.click("Menu")
   tab.click("Resume your game")
 }
 
@@ -74,12 +109,32 @@ pub fn call(tab: BrowserTab, recipe: [Text]) {
   tab.click("Call it!")
 }
 
+// Calls the saved round's secret, and goes on to the next round.
+pub fn win_round(tab: BrowserTab) {
+  saved = stored_game(tab).replay() else panic("it was refused")
+  tab.set_frame_rate(1)
+  call(tab, labels_of(saved.round.puzzle.secret))
+  wait(15s)
+  tab.click("Next round")
+}
+
+pub fn set_pattern(tab: BrowserTab, recipe: [Text]) {
+  lay_all(tab, recipe)
+  tab.click("Set this pattern")
+}
+
+pub fn scores(tab: BrowserTab) -> List<Int> {
+  tab.texts(css(".score")).filter_map(text => text.to_int())
+}
+
 // The heading, and what a screen reader finds in each slot.
 pub fn slots(tab: BrowserTab) -> Text {
-  names =
-    List.filled_by(tab.count(css(".slot")), step => tab.name_of(css(".slot:nth-child({step + 1})")))
-  combs = names.filter_map(name => name.cut_text(": ").1).join(", ")
-  "{tab.texts(css(".draft h2")).join("")}: {combs}"
+  combs = List.filled_by(tab.count(css(".slot")), step => {
+    name = tab.name_of(css(".slot:nth-child({step + 1})"))
+    Text(name.strip_prefix("Pass {step + 1}: ") else panic("it doesn't name its pass"))
+  })
+
+  "{tab.texts(css(".draft h2")).join("")}: {combs.join(", ")}"
 }
 
 // Turns up a recipe that has to be face down.
@@ -98,6 +153,8 @@ pub fn second_tab() -> BrowserTab {
 pub fn stored_game(tab: BrowserTab) -> Record {
   json.decode<Record>(tab.stored(:local, "game") else panic("nothing is saved"))
 }
+
+pub fn labels_of(recipe: [Pass]) -> List<Text> { recipe.map(pass => pass.label()) }
 
 pub fn passes_of(recipe: [Text]) -> List<Pass> {
   every_comb = Level.all.flat_map(level => level.rack())
@@ -137,9 +194,6 @@ pub fn taking_turns(names: [Text], rivals: List<Rival> = [], won: Int = 1) -> Re
 
   saved
 }
-
-// This can be set in the second round.
-pub const adas_pattern: List<Text> = ["Close zigzag left", "Wide pull up", "Wide pull left"]
 
 // What `seed` deals in this round.
 pub fn puzzle_of(level: Level) -> Puzzle {

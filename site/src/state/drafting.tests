@@ -1,7 +1,8 @@
 import random
 import test_tabs { BrowserTab, css, wait }
 import ../helpers {
-  call, come_back, headline, lay, open_game, second_tab, sew_from_middle, slots, turned_up,
+  call, come_back, first_round_miss, headline, lay, open_game, resume_from_menu, second_tab,
+  sew_from_middle, slots, turned_up,
 }
 
 with test_tabs
@@ -30,7 +31,7 @@ test "friends each keep their own recipe, through turns and a reload, until the 
 
 test "a wrong call leaves its recipe as it was" {
   tab = open_game(["Ada", "Bo"])
-  call(tab, ["Close pull down", "Wide pull right"])
+  call(tab, first_round_miss)
   wait(6s)
   expect tab.texts(css(".score")) == ["-3", "0"]
   tab.click("Back to the feathers")
@@ -88,8 +89,7 @@ test "a recipe that lies face down leaves the page the same, whatever is in it" 
 
     tab.click(combs[0].0)
     if is_resumed {
-      tab.click("Menu")
-      tab.click("Resume your game")
+      resume_from_menu(tab)
     } else {
       for _ in 0..2 { sew_from_middle(tab, 1) }
     }
@@ -182,8 +182,7 @@ test "a tab that never heard of a comb finds it on resuming" {
     tab.stored(:local, "drafts")?.replace("close", "wide"),
     is_heard: false,
   )
-  tab.click("Menu")
-  tab.click("Resume your game")
+  resume_from_menu(tab)
   expect slots(tab) == "Your recipe: Wide pull down, empty"
 }
 
@@ -193,8 +192,7 @@ test "recipes outlast turns and the menu in a browser that has stopped saving" {
   lay(tab, "Wide pull down", 1)
   sew_from_middle(tab, 1)
   lay(tab, "Close pull right", 2)
-  tab.click("Menu")
-  tab.click("Resume your game")
+  resume_from_menu(tab)
   sew_from_middle(tab, 1)
   expect tab.count(css(".thread")) == 2
   expect turned_up(tab, "Ada") == "Ada’s recipe: Wide pull down, empty"

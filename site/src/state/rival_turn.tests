@@ -1,6 +1,7 @@
 import test_tabs { css, wait }
 import ../helpers {
-  center, headline, lay, open_game, puzzle_of, resume_game, rounds_won, sew_from_middle,
+  center, headline, lay_all, open_game, puzzle_of, resume_game, rounds_won, second_secret,
+  sew_from_middle,
 }
 import ../rules/combs { Pass }
 import ../rules/game { Game }
@@ -13,10 +14,7 @@ test "rivals take their turns in order, and nobody can move for them" {
   tab = open_game([""], rivals: [:wren, :heron], events: rounds_won(1))
   expect headline(tab) == "Wren’s turn" and tab.count(css(".banter")) == 1
   tab.press_in(css(".hoop"), "enter")
-  for step, comb in ["Close pull up", "Wide pull left", "Wide zigzag up"] {
-    lay(tab, comb, step + 1)
-  }
-
+  lay_all(tab, second_secret)
   expect tab.count(css(".needle")) == 0 and tab.is_disabled("Call it!")
 
   wait(2500ms)

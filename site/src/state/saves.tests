@@ -1,31 +1,17 @@
 import random
 import test_tabs { BrowserTab, css, open_tab, role, wait }
 import ../helpers {
-  call, come_back, headline, lay, open_game, puzzle_of, second_tab, sew_from_middle, slots,
-  stored_game, turned_up,
+  come_back, headline, lay, open_game, refusal, resume_from_menu, second_tab, sew_from_middle,
+  slots, stored_game, turned_up, win_round,
 }
 import ../rules/levels { Level }
 
 with test_tabs
 
-const refusal = "Another tab has played since, so that move wasn’t made."
-
 fn while_full(tab: BrowserTab, steps: fn()) {
   tab.set_storage_full(true)
   steps()
   tab.set_storage_full(false)
-}
-
-fn resume_from_menu(tab: BrowserTab) {
-  tab.click("Menu")
-  tab.click("Resume your game")
-}
-
-fn win_round(tab: BrowserTab, level: Level) {
-  tab.set_frame_rate(1)
-  call(tab, puzzle_of(level).secret.map(pass => pass.label()))
-  wait(15s)
-  tab.click("Next round")
 }
 
 fn lobby_for_one() -> BrowserTab {
@@ -40,8 +26,8 @@ test "a tab whose move wasn't saved gives way to another that has played on" {
   failed = open_game(["Ada"])
   while_full(failed, () => sew_from_middle(failed, 1))
   other = second_tab()
-  win_round(other, :fledgling)
-  win_round(other, :kingfisher)
+  win_round(other)
+  win_round(other)
   if each(true, false) {
     sew_from_middle(failed, 2)
     expect failed.is_visible(refusal)
@@ -144,7 +130,7 @@ test "clearing the storage to make room loses no move or recipe, and the warning
 test "a comb that's laid in an unsaved round waits for it, and spares the saved round's recipes" {
   set_time_limit(2m)
   failed = open_game(["Ada"])
-  while_full(failed, () => win_round(failed, :fledgling))
+  while_full(failed, () => win_round(failed))
   other = second_tab()
   lay(other, "Close pull right", 2)
   lay(failed, "Close pull up", 1)

@@ -2,8 +2,8 @@ import json
 import random
 import test_tabs { BrowserTab, css, wait }
 import ../helpers {
-  headline, open_game, puzzle_of, resume_game, rounds_won, sew_from_middle, stored_game,
-  taking_turns,
+  come_back, first_secret, headline, labels_of, open_game, puzzle_of, refusal, resume_from_menu,
+  resume_game, rounds_won, second_tab, sew_from_middle, stored_game, taking_turns,
 }
 import ../rules/levels { Level }
 
@@ -11,8 +11,7 @@ with test_tabs
 
 test "a tab that has fallen behind can't undo another's moves, and can catch up" {
   behind = open_game(["Ada", "Bo"])
-  ahead = test_tabs.open_tab("/")
-  ahead.click("Resume your game")
+  ahead = second_tab()
   sew_from_middle(ahead, 2)
   sew_from_middle(ahead, 2)
   played = ahead.stored(:local, "game")
@@ -21,7 +20,7 @@ test "a tab that has fallen behind can't undo another's moves, and can catch up"
 
   // The move wasn't made, so its thread mustn't show.
   expect behind.count(css(".thread")) == 0
-  expect behind.is_visible("Another tab has played since, so that move wasn’t made.")
+  expect behind.is_visible(refusal)
   behind.click("Resume your game")
   sew_from_middle(behind, 1)
   expect behind.texts(css(".number text")) == ["2", "2", "1"]
@@ -30,7 +29,7 @@ test "a tab that has fallen behind can't undo another's moves, and can catch up"
 test "a call in an old tab neither replaces a newer game nor shows how it would end" {
   older = open_game(["Ada"])
   newer = open_game(["Bo"]).stored(:local, "game")
-  helpers.call(older, ["Wide pull down", "Wide pull right"])
+  helpers.call(older, first_secret)
   expect older.is_visible("Resume your game")
   wait(6s)
   expect older.is_visible("Resume your game") and older.stored(:local, "game") == newer
@@ -116,7 +115,7 @@ test "the page agrees with a score sheet, even if the players leave and come bac
   tab = if takes_turns { resume_game(taking_turns(friends, won: 0)) } else { open_game(friends) }
   tab.set_frame_rate(1)
   var scores = [0, 0, 0], round_index = 0, turn = 0, threads = 0, authors = List<Text>()
-  var comber: Int? = none, secret = puzzle_of(:fledgling).secret.map(pass => pass.label())
+  var comber: Int? = none, secret = labels_of(puzzle_of(:fledgling).secret)
   var acts: List<Act> = [:sew, :miss, :win, :miss, :miss, :sew, :sew, :win, :sew]
   if takes_turns { acts.extend([:miss, :miss, :win, :sew, :sew]) }
   for act in acts {
@@ -124,11 +123,8 @@ test "the page agrees with a score sheet, even if the players leave and come bac
     if act == :miss { labels.swap(0, 1) }
     if tab.count(css(".face-down")) > 0 { tab.click("Show {friends[turn]}’s recipe") }
     if act == :sew { sew_from_middle(tab, 1) } else { helpers.call(tab, labels) }
-    if pause != :stay {
-      if pause == :menu { tab.click("Menu") } else { tab.reload() }
-      tab.click("Resume your game")
-    }
-
+    if pause == :menu { resume_from_menu(tab) }
+    if pause == :reload { come_back(tab) }
     wait(20s)
     if act == :win {
       prize = max(4, 5 * labels.size - threads)
@@ -139,13 +135,12 @@ test "the page agrees with a score sheet, even if the players leave and come bac
       turn = round_index % 3
       threads = 0
       authors.clear()
-      secret = puzzle_of(Level.all[round_index]).secret.map(pass => pass.label())
+      secret = labels_of(puzzle_of(Level.all[round_index]).secret)
       if takes_turns and round_index >= 2 {
         comber = (turn + 2) % 3
         secret.reverse()
         tab.click("Start combing")
-        helpers.lay_all(tab, secret)
-        tab.click("Set this pattern")
+        helpers.set_pattern(tab, secret)
       }
     } else {
       if act == :sew { threads += 1 } else { scores[turn] -= 3 }

@@ -1,5 +1,5 @@
 import test_tabs { BrowserTab, css, open_tab, wait }
-import ../helpers { drawn, lay, lay_all, passes_of, shows_ink }
+import ../helpers { drawn, labels_of, lay, lay_all, passes_of, shows_ink }
 import ../picture/silks
 import ../rules/combs { uncomb, whole }
 import ../rules/game { Game }
@@ -90,7 +90,7 @@ test "each round can be practiced with its own rack, slots and silks, and starts
   tab = open_practice()
   for chosen in Level.all.reversed() {
     tab.click(chosen.title)
-    combs = chosen.rack().map(pass => pass.label())
+    combs = labels_of(chosen.rack())
     expect combs.all(comb => tab.is_visible(comb)) and tab.count(css(".comb")) == combs.size
     expect tab.count(css(".slot")) == chosen.passes and tab.count(css(".inviting, .track")) == 0
     silk = silks.for_level(chosen)[practice_drops()[0].silks[0]]

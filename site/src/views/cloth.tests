@@ -1,5 +1,7 @@
 import test_tabs { BrowserTab, css, wait }
-import ../helpers { call, drawn, open_game, parse_point, puzzle_of, rounds_won, silk_at }
+import ../helpers {
+  call, drawn, first_secret, labels_of, open_game, parse_point, puzzle_of, rounds_won, silk_at,
+}
 import ../rules/combs { comb, uncomb }
 import ../rules/point { Point }
 import ../rules/puzzle { Puzzle }
@@ -60,7 +62,7 @@ test "in every frame of a call, the ink has run backward just as far as the comb
   called = call_for(dealt, each(true, false))
   tab = open_game(["Ada"], events: rounds_won(Int(level)))
   expect misfit(tab, ".satin", dealt, called, 0) < 1.0
-  call(tab, called.map(pass => pass.label()))
+  call(tab, labels_of(called))
 
   var seen = List<Int>()
   for _ in 0..10 * called.size {
@@ -127,7 +129,7 @@ test "the stitches on the page lie on ink of their own color" {
 
 test "every band keeps its color while it moves" {
   tab = open_game(["Ada"])
-  call(tab, ["Wide pull down", "Wide pull right"])
+  call(tab, first_secret)
   wait(1s)
   shown = List.filled_by(tab.count(css(".flowing path")), index => {
     fill = tab.attribute(css(".flowing path:nth-child({index + 1})"), "fill") else panic("no fill")

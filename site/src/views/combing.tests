@@ -1,33 +1,15 @@
 import test_tabs { BrowserTab, css, wait }
 import ../helpers {
-  adas_pattern, call, come_back, drawn, headline, lay, lay_all, puzzle_of, resume_game,
-  sew_from_middle, shows_ink, taking_turns,
+  adas_pattern, call, come_back, drawn, headline, lay, lay_all, open_combed, open_tray, puzzle_of,
+  refusal, resume_from_menu, resume_game, scores, second_secret, set_pattern, sew_from_middle,
+  shows_ink, taking_turns,
 }
 import ../rules/game { practice_drops }
 import ../rules/rivals { Rival }
 
 with test_tabs
 
-const dealt_pattern: List<Text> = ["Close pull up", "Wide pull left", "Wide zigzag up"]
-
-fn scores(tab: BrowserTab) -> List<Int> {
-  tab.texts(css(".score")).filter_map(text => text.to_int())
-}
-
 fn comber(tab: BrowserTab) -> Text { tab.texts(css(".seats li:has(.comber) .name")).join(", ") }
-
-fn set_pattern(tab: BrowserTab, recipe: [Text]) {
-  lay_all(tab, recipe)
-  tab.click("Set this pattern")
-}
-
-// Ada and Bo's second round, just after she has set her pattern.
-fn open_combed() -> BrowserTab {
-  tab = resume_game(taking_turns(["Ada", "Bo"]))
-  tab.click("Start combing")
-  set_pattern(tab, adas_pattern)
-  tab
-}
 
 test "a person combs the deal's drops while the others look away, and sets what they saw" {
   set_time_limit(2m)
@@ -76,7 +58,7 @@ test "the comber gains from each thread, and from a wrong call once its combs ha
     expect scores(tab) == [12, 0] and drawn(tab, ".band:first-child") == feathers
   }
 
-  call(tab, dealt_pattern)
+  call(tab, second_secret)
   wait(5s)
   expect scores(tab) == [12, 0]
   wait(4s)
@@ -151,8 +133,7 @@ test "combing starts afresh on resuming, and a tab that's behind can't set a pat
   [first, second] = [0, 1].map(_ => resume_game(taking_turns(["Ada", "Bo"]))) else panic("two tabs")
   first.click("Start combing")
   lay_all(first, adas_pattern[..2])
-  if each(true, false) { first.reload() } else { first.click("Menu") }
-  first.click("Resume your game")
+  if each(true, false) { come_back(first) } else { resume_from_menu(first) }
   expect headline(first) == "Ada combs this round. Everyone else, look away."
   first.click("Start combing")
   expect first.count(css(".slot")) == 3 and first.count(css(".slot.comb")) == 0
@@ -160,8 +141,8 @@ test "combing starts afresh on resuming, and a tab that's behind can't set a pat
 
   saved = first.stored(:local, "game")
   second.click("Start combing")
-  set_pattern(second, if each(true, false) { dealt_pattern } else { adas_pattern })
-  expect second.is_visible("Another tab has played since, so that move wasn’t made.")
+  set_pattern(second, if each(true, false) { second_secret } else { adas_pattern })
+  expect second.is_visible(refusal)
   expect second.stored(:local, "game") == saved
   second.click("Resume your game")
   come_back(first)
@@ -193,9 +174,8 @@ fn all_but_ink(tab: BrowserTab) -> (Text, Int) {
 
 test "once a pattern is set, only its feathers tell it from another, even if a comb was running" {
   set_time_limit(2m)
-  pages = [adas_pattern, dealt_pattern].map(recipe => {
-    tab = resume_game(taking_turns(["Ada", "Bo"]))
-    tab.click("Start combing")
+  pages = [adas_pattern, second_secret].map(recipe => {
+    tab = open_tray()
     lay_all(tab, recipe)
     tab.click(recipe[0])
     tab.hover(recipe[1])
@@ -227,8 +207,7 @@ test "once a pattern is set, only its feathers tell it from another, even if a c
 
 test "a pointer that the comber left on a comb chalks nothing until it's moved" {
   set_time_limit(2m)
-  tab = resume_game(taking_turns(["Ada", "Bo"]))
-  tab.click("Start combing")
+  tab = open_tray()
   lay_all(tab, adas_pattern)
   tab.hover("Wide pull left")
   under_pointer = tab.bounding_box("Wide pull left")

@@ -1,5 +1,5 @@
 import test_tabs { css }
-import ../helpers { ends, headline, open_game, sew_from_middle }
+import ../helpers { come_back, ends, headline, open_game, sew_from_middle }
 
 with test_tabs
 
@@ -45,19 +45,9 @@ test "a click puts the needle under the pointer, even once a long thread has shr
   expect (ring.y + ring.height / 2.0).is_near(box.y + box.height * 0.4, 2.0)
 }
 
-test "pointing at a clue picks out its thread" {
-  tab = open_game(["Ada", "Bo"])
-  sew_from_middle(tab, 2)
-  sew_from_middle(tab, 1)
-  expect tab.count(css(".faint")) == 0
-  tab.hover(css(".seat-0 .clue"))
-  expect tab.texts(css(".faint text")) == ["1"]
-}
-
 test "threads and the turn survive a reload" {
   tab = open_game(["Ada", "Bo"])
   sew_from_middle(tab, 2)
-  tab.reload()
-  tab.click("Resume your game")
+  come_back(tab)
   expect headline(tab) == "Bo’s turn" and ends(tab, ".floss") == "-3200,0 to 0,0"
 }

@@ -1,7 +1,8 @@
 import test_tabs { BrowserTab, css, wait }
 import ../helpers {
-  adas_pattern, call, come_back, drawn, headline, lay, lay_all, open_game, passes_of, resume_game,
-  rounds_won, sew_from_middle, taking_turns,
+  adas_pattern, call, come_back, drawn, first_round_miss, headline, lay, lay_all, open_combed,
+  open_game, passes_of, resume_game, rounds_won, second_round_miss, second_secret, set_pattern,
+  sew_from_middle, taking_turns,
 }
 import ../rules/point { Point }
 import ../rules/record { Event }
@@ -83,8 +84,6 @@ test "a comb that's 0.59 mm out fits a thread, and one that's 0.68 mm out doesn'
   expect marks_for(third, ["Wide pull left", "Close pull left"]) == [fits, misfit]
 }
 
-const second_round_miss: List<Text> = ["Wide pull up", "Close pull left", "Wide zigzag up"]
-
 // Ada alone, back at the feathers after a call whose third pass lifted and whose second snagged.
 fn open_tangled() -> BrowserTab {
   tab = open_game(["Ada"], events: rounds_won(1))
@@ -123,9 +122,7 @@ test "a rival's thread is marked once it's listed and after a resume, and is the
   set_time_limit(2m)
   games = [false, true].map(is_laid => {
     tab = open_game(["Ada"], rivals: [:heron], events: rounds_won(1))
-    if is_laid {
-      lay_all(tab, ["Close pull up", "Wide pull left", "Wide zigzag up"])
-    }
+    if is_laid { lay_all(tab, second_secret) }
 
     expect marks(tab).is_empty()
     mark = if is_laid { fits } else { unmarked }
@@ -144,18 +141,14 @@ test "a rival's thread is marked once it's listed and after a resume, and is the
 test "there are no marks when only a rival is solving" {
   set_time_limit(2m)
   tab = resume_game(taking_turns(["Ada"], rivals: [:heron]))
-  lay_all(tab, adas_pattern)
-  tab.click("Set this pattern")
+  set_pattern(tab, adas_pattern)
   wait(10s)
   expect marks(tab) == [unmarked, unmarked, unmarked]
 }
 
 test "in a combed round, marks go by the pattern that was set" {
   set_time_limit(2m)
-  tab = resume_game(taking_turns(["Ada", "Bo"]))
-  tab.click("Start combing")
-  lay_all(tab, adas_pattern)
-  tab.click("Set this pattern")
+  tab = open_combed()
   sew_from_middle(tab, 1)
   expect tab.texts(css(".clue")) == ["Pass 1: 15 mm left"] and marks(tab) == [unmarked]
   expect marks_for(tab, ["Close zigzag left", "Close pull up"]) == [fits, misfit]
@@ -184,7 +177,7 @@ test "two secrets that give the same clues give the same marks" {
 test "among friends, the marks change hands with the slots, and wait for a recipe to be shown" {
   set_time_limit(2m)
   tab = open_game(["Ada", "Bo"], events: [:played(:ask(Point {}, 0))])
-  lay_all(tab, ["Close pull down", "Wide pull right"])
+  lay_all(tab, first_round_miss)
   expect marks(tab) == [misfit]
   sew_from_middle(tab, 2)
   expect headline(tab) == "Ada’s turn" and marks(tab) == [unmarked, unmarked]
@@ -208,7 +201,7 @@ test "among friends, the marks change hands with the slots, and wait for a recip
 
 test "a screen reader hears a thread's mark when its line takes the focus" {
   tab = open_game(["Ada"], events: [:played(:ask(Point {}, 0)), :played(:ask(Point {}, 1))])
-  lay_all(tab, ["Close pull down", "Wide pull right"])
+  lay_all(tab, first_round_miss)
   ids = ["Pass 1: 3 mm down", "Pass 2: 32 mm right"].filter_map(
     line => tab.attribute(css(".clue", text: line), "aria-describedby")
   )

@@ -1,10 +1,8 @@
-import json
 import test_tabs { BrowserTab, css, open_tab, wait }
 import ../helpers {
-  call, drawn, headline, open_game, puzzle_of, resume_game, rounds_won, sew_from_middle,
-  taking_turns,
+  come_back, drawn, headline, open_game, puzzle_of, resume_from_menu, resume_game, rounds_won,
+  sew_from_middle, taking_turns, win_round,
 }
-import ../rules/record { Record }
 
 with test_tabs
 
@@ -35,8 +33,7 @@ test "a game can be resumed after a reload, with the same pattern" {
   expect not tab.is_visible("Resume your game")
   tab.click("Start a new game")
   first_band = tab.attribute(css(".satin .band:first-child"), "d")
-  tab.reload()
-  tab.click("Resume your game")
+  come_back(tab)
   expect first_band is not none
     and tab.attribute(css(".satin .band:first-child"), "d") == first_band
 }
@@ -92,19 +89,9 @@ test "a game can be started, left and resumed in a browser that won't save it" {
   tab.click("Start a new game")
   for threads in 1..=2 {
     sew_from_middle(tab, 1)
-    tab.click("Menu")
-    tab.click("Resume your game")
+    resume_from_menu(tab)
     expect tab.count(css(".thread")) == threads
   }
-}
-
-fn win_first_round(tab: BrowserTab) {
-  saved = json.decode<Record>(tab.stored(:local, "game") else panic("nothing is saved"))
-  begun = saved.replay() else panic("it was refused")
-  tab.set_frame_rate(1)
-  call(tab, begun.round.puzzle.secret.map(pass => pass.label()))
-  wait(10s)
-  tab.click("Next round")
 }
 
 test "taking turns to comb is off at first, and needs a second seat" {
@@ -118,7 +105,7 @@ test "taking turns to comb is off at first, and needs a second seat" {
   expect tab.is_checked("Take turns to comb") == is_on
   expect tab.is_disabled("Take turns to comb") == is_left_alone
   tab.click("Start a new game")
-  win_first_round(tab)
+  win_round(tab)
   expect tab.is_visible("Comber") == is_on and tab.is_visible("Your turn to comb") == is_on
 }
 
@@ -131,6 +118,6 @@ test "the last win gives the comber's gain, and playing again still takes turns"
     "Perfect circles! Ada won 20 points, and Heron gained 0 for combing in the last round."
   )
   tab.click("Play again")
-  win_first_round(tab)
+  win_round(tab)
   expect headline(tab) == "Ada’s turn to comb"
 }

@@ -1,16 +1,13 @@
 import test_tabs { BrowserTab, css, wait }
-import ../helpers { call, headline, open_game, puzzle_of, resume_game, rounds_won, taking_turns }
+import ../helpers {
+  call, first_secret, headline, last_secret, open_game, puzzle_of, resume_game, rounds_won,
+  second_round_miss, taking_turns,
+}
 import ../rules/levels { Level }
 import ../rules/point { Point }
 import ../rules/record { Event, Record }
 
 with test_tabs
-
-const last_secret: List<Text> = [
-  "Fine wave right", "Close wave down", "Wide zigzag right", "Wide wave down",
-]
-
-const second_round_miss: List<Text> = ["Wide pull up", "Close pull left", "Wide zigzag up"]
 
 // The headline, its sentence, its button and the scores are inside the window, and clear of the
 // hoop.
@@ -91,7 +88,7 @@ test "on a phone, the win of a round is in sight" {
   set_time_limit(2m)
   tab = open_game(["Ada"], rivals: [:heron])
   use_phone(tab, 390, 664)
-  call(tab, ["Wide pull down", "Wide pull right"])
+  call(tab, first_secret)
   wait(4s)
   expect headline(tab) == "Perfect circles! Ada won 10 points"
   expect_result_in_sight(tab, 390, 664)

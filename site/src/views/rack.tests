@@ -1,12 +1,8 @@
 import test_tabs { BrowserTab, css }
-import ../helpers { come_back, drawn, ends, lay, open_game, rounds_won, sew_from_middle }
+import ../helpers { come_back, drawn, ends, lay, open_game, rounds_won, sew_from_middle, slots }
 import ../rules/point { Point }
 
 with test_tabs
-
-fn slots(tab: BrowserTab) -> List<Text> {
-  [1, 2].map(pass => tab.name_of(css(".slot:nth-child({pass})")))
-}
 
 test "a comb's chalk shows each tooth's track, and which way it's drawn" {
   tab = open_game(["Ada"])
@@ -54,10 +50,10 @@ test "a comb can be laid, moved, replaced and taken back" {
   tab = open_game(["Ada"])
   lay(tab, "Wide pull down", 1)
   lay(tab, "Wide pull down", 2)
-  expect slots(tab) == ["Pass 1: empty", "Pass 2: Wide pull down"]
+  expect slots(tab) == "Your recipe: empty, Wide pull down"
   lay(tab, "Close pull right", 2)
   tab.click("Pass 2: Close pull right")
-  expect slots(tab) == ["Pass 1: empty", "Pass 2: empty"]
+  expect slots(tab) == "Your recipe: empty, empty"
   expect tab.attribute("Close pull right", "aria-pressed") == "true"
 }
 
@@ -66,7 +62,8 @@ test "a lone player's draft outlasts a turn, but a friend doesn't inherit it" {
   tab = if has_friend { open_game(["Ada", "Bo"]) } else { open_game(["Ada"]) }
   lay(tab, "Wide pull down", 1)
   sew_from_middle(tab, 2)
-  expect slots(tab)[0] == if has_friend { "Pass 1: empty" } else { "Pass 1: Wide pull down" }
+  expect slots(tab)
+    == if has_friend { "Bo’s recipe: empty, empty" } else { "Your recipe: Wide pull down, empty" }
 }
 
 test "a comb that's picked up by the keys is chalked, wherever the pointer rests" {
@@ -125,7 +122,7 @@ test "neighbors that run the same way bring a warning, but can still be called" 
   lay(tab, "Close pull down", 2)
   expect beside_recipe(tab) == "Passes 1 and 2 don’t cross, so this can’t win."
   come_back(tab)
-  expect slots(tab) == ["Pass 1: Wide pull down", "Pass 2: Close pull down"]
+  expect slots(tab) == "Your recipe: Wide pull down, Close pull down"
   expect beside_recipe(tab) == "Passes 1 and 2 don’t cross, so this can’t win."
   tab.click("Call it!")
   test_tabs.wait(6s)

@@ -3,7 +3,8 @@ import math { tau }
 import random
 import test_tabs { BoundingBox, BrowserTab, css, open_blank_tab, wait }
 import ../helpers {
-  call, center, drawn, lay_all, open_game, puzzle_of, rounds_won, seed, sew_from_middle,
+  call, center, drawn, first_round_miss, first_secret, labels_of, lay_all, open_game, puzzle_of,
+  rounds_won, seed, sew_from_middle,
 }
 import ../rules/combs { uncomb }
 import ../rules/drops { any_spot }
@@ -227,7 +228,7 @@ test "the thread in front has the dotted line, or else the latest clue does, if 
   tab = open_game(["Ada"])
   for pass in [1, 2] { sew_from_middle(tab, pass) }
   expect tethered(tab) == [2] and tab.count(css(".tether")) == 1
-  call(tab, ["Close pull down", "Wide pull right"])
+  call(tab, first_round_miss)
   wait(6s)
   tab.click("Back to the feathers")
   tab.hover(css(".hoop"))
@@ -247,7 +248,7 @@ test "whatever the mouse, a finger and the keys do, the mouse's line leads, and 
   asked = List.filled_by(3, step => Event.played(:ask(Point {}, step)))
   tab = open_game(["Ada"], events: rounds_won(1) + asked + [:played(:call(miss))])
   tab.resize(1280, 1200)
-  lay_all(tab, miss.map(pass => pass.label()))
+  lay_all(tab, labels_of(miss))
   var pointed: Text? = none, focused: Text? = none
   for _ in 0..40 {
     line = 1 + rng.below(4)
@@ -282,7 +283,7 @@ test "a focused line keeps its thread in front while a rival sews, but not into 
   tab.focus(line_part(1, ".clue"))
   wait(4s)
   expect tab.count(css(".number")) == 2 and in_front(tab) == "1"
-  call(tab, ["Wide pull down", "Wide pull right"])
+  call(tab, first_secret)
   tab.hover(line_part(1, "strong"))
   wait(6s)
   tab.press_in("Next round", "enter")
