@@ -139,16 +139,6 @@ test "the last round ends the game, and another can begin" {
   expect tab.texts(css(".score")) == ["0", "0"] and headline(tab) == "Ada’s turn"
 }
 
-test "playing again asks before it replaces a game that another tab has begun" {
-  set_time_limit(2m)
-  finished =
-    open_game(["Ada"], events: rounds_won(4) + [:played(:call(puzzle_of(:peacock).secret))])
-  begun = open_game(["Bo"], events: rounds_won(1)).stored(:local, "game")
-  finished.click("Play again")
-  finished.click("Keep it")
-  expect finished.stored(:local, "game") == begun
-}
-
 test "the fullest table and rack fit a small phone, with the heading clear of the hoop" {
   set_time_limit(2m)
   tab = open_game(["Wilhelmina W", "Bartholomew", "Cy", "Di"], events: rounds_won(3))

@@ -207,3 +207,11 @@ pub fn silk_at(round_drops: [Drop], speck: Point) -> Int? {
   depth = 1.0 - speck.distance(drop.center) / F64(drop.radius)
   drop.silks[(depth * F64(drop.silks.size)).floor().to_int_clamped(0, drop.silks.size - 1)]
 }
+
+// Sews a thread or moves on from a result, if either can be done.
+pub fn carry_on(tab: BrowserTab) {
+  if tab.is_visible("Sew pass 1") { sew_from_middle(tab, 1) }
+  for button in ["Back to the feathers", "Next round"] {
+    if tab.is_visible(button) { tab.click(button) }
+  }
+}

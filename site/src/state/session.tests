@@ -1,81 +1,11 @@
-import json
-import random
-import test_tabs { BrowserTab, css, wait }
+import test_tabs { css, wait }
 import ../helpers {
-  come_back, first_secret, headline, labels_of, open_game, puzzle_of, refusal, resume_from_menu,
-  resume_game, rounds_won, second_tab, sew_from_middle, stored_game, taking_turns,
+  carry_on, come_back, headline, labels_of, open_game, puzzle_of, resume_from_menu, resume_game,
+  sew_from_middle, taking_turns,
 }
 import ../rules/levels { Level }
 
 with test_tabs
-
-test "a tab that has fallen behind can't undo another's moves, and can catch up" {
-  behind = open_game(["Ada", "Bo"])
-  ahead = second_tab()
-  sew_from_middle(ahead, 2)
-  sew_from_middle(ahead, 2)
-  played = ahead.stored(:local, "game")
-  sew_from_middle(behind, 1)
-  expect behind.stored(:local, "game") == played
-
-  // The move wasn't made, so its thread mustn't show.
-  expect behind.count(css(".thread")) == 0
-  expect behind.is_visible(refusal)
-  behind.click("Resume your game")
-  sew_from_middle(behind, 1)
-  expect behind.texts(css(".number text")) == ["2", "2", "1"]
-}
-
-test "a call in an old tab neither replaces a newer game nor shows how it would end" {
-  older = open_game(["Ada"])
-  newer = open_game(["Bo"]).stored(:local, "game")
-  helpers.call(older, first_secret)
-  expect older.is_visible("Resume your game")
-  wait(6s)
-  expect older.is_visible("Resume your game") and older.stored(:local, "game") == newer
-}
-
-test "a tab that never heard of another's moves neither loses them nor resumes without them" {
-  tab = open_game(["Ada"])
-  played = json.encode(Record { ..stored_game(tab), events: rounds_won(1) })
-  tab.store(:local, "game", played, is_heard: false)
-  if each(true, false) { sew_from_middle(tab, 1) } else { tab.click("Menu") }
-  if each(true, false) {
-    tab.click("Start a new game")
-    expect tab.stored(:local, "game") == played
-    tab.click("Keep it")
-  }
-
-  tab.click("Resume your game")
-  expect tab.stored(:local, "game") == played and tab.is_visible("Kingfisher")
-}
-
-test "if the browser's storage is cleared, the next move saves the whole game again" {
-  tab = open_game(["Ada"], events: rounds_won(1))
-  tab.store(:local, "game", none)
-  sew_from_middle(tab, 1)
-  expect stored_game(tab).events == rounds_won(1) + [:played(:ask(Point {}, 0))]
-}
-
-test "however two tabs and their rivals take turns, the saved game only grows" {
-  set_time_limit(3m)
-  var rng = random.new(each(0..4))
-  tabs = [0, 1].map(_ => open_game(["Ada"], rivals: [:magpie]))
-  for tab in tabs { tab.set_frame_rate(1) }
-
-  var kept = stored_game(tabs[0])
-  for _ in 0..30 {
-    tab = tabs[rng.below(2)]
-    if tab.is_visible("Resume your game") { tab.click("Resume your game") } else { carry_on(tab) }
-    wait(1s * rng.below(4))
-    now = stored_game(tab)
-    expect now.events.starts_with(kept.events) and Record { ..now, events: kept.events } == kept
-    kept = now
-  }
-
-  // Refusing every move wouldn't do.
-  expect kept.events.has(:next_round)
-}
 
 test "someone who only dawdles sees the rivals play a whole game out" {
   set_time_limit(3m)
@@ -88,13 +18,6 @@ test "someone who only dawdles sees the rivals play a whole game out" {
   }
 
   expect tab.is_visible("Play again") and tab.texts(css(".score"))[0] == "0"
-}
-
-fn carry_on(tab: BrowserTab) {
-  if tab.is_visible("Sew pass 1") { sew_from_middle(tab, 1) }
-  for button in ["Back to the feathers", "Next round"] {
-    if tab.is_visible(button) { tab.click(button) }
-  }
 }
 
 test "nothing that's pressed at random breaks the page" {

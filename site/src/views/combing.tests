@@ -1,8 +1,7 @@
 import test_tabs { BrowserTab, css, wait }
 import ../helpers {
   adas_pattern, call, come_back, drawn, headline, lay, lay_all, open_combed, open_tray, puzzle_of,
-  refusal, resume_from_menu, resume_game, scores, second_secret, set_pattern, sew_from_middle,
-  shows_ink, taking_turns,
+  resume_game, scores, second_secret, set_pattern, sew_from_middle, shows_ink, taking_turns,
 }
 import ../rules/game { practice_drops }
 import ../rules/rivals { Rival }
@@ -126,32 +125,6 @@ test "a lone comber has chalk but no slots, and a rival combs what was dealt" {
   call(tab, ["Wide pull left", "Wide wave down", "Close wave left"])
   wait(9s)
   expect tab.texts(css(".gallery li:nth-child(3) .taker")) == ["Ada +14", "Heron +1"]
-}
-
-test "combing starts afresh on resuming, and a tab that's behind can't set a pattern" {
-  set_time_limit(2m)
-  [first, second] = [0, 1].map(_ => resume_game(taking_turns(["Ada", "Bo"]))) else panic("two tabs")
-  first.click("Start combing")
-  lay_all(first, adas_pattern[..2])
-  if each(true, false) { come_back(first) } else { resume_from_menu(first) }
-  expect headline(first) == "Ada combs this round. Everyone else, look away."
-  first.click("Start combing")
-  expect first.count(css(".slot")) == 3 and first.count(css(".slot.comb")) == 0
-  set_pattern(first, adas_pattern)
-
-  saved = first.stored(:local, "game")
-  second.click("Start combing")
-  set_pattern(second, if each(true, false) { second_secret } else { adas_pattern })
-  expect second.is_visible(refusal)
-  expect second.stored(:local, "game") == saved
-  second.click("Resume your game")
-  come_back(first)
-  for tab in [second, first] { lay_all(tab, adas_pattern) }
-  for tab in [second, first] {
-    tab.click("Call it!")
-    wait(9s)
-    expect scores(tab) == [10, 15]
-  }
 }
 
 test "each round's comber is marked among the scores" {

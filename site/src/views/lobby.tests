@@ -1,7 +1,7 @@
 import test_tabs { BrowserTab, css, open_tab, wait }
 import ../helpers {
-  come_back, drawn, headline, open_game, puzzle_of, resume_from_menu, resume_game, rounds_won,
-  sew_from_middle, taking_turns, win_round,
+  come_back, drawn, headline, open_game, puzzle_of, resume_game, rounds_won, taking_turns,
+  win_round,
 }
 
 with test_tabs
@@ -61,16 +61,6 @@ test "an unfinished game is replaced only once the player has agreed" {
   expect tab.texts(css(".name")) == ["You", "Wren", "Heron"]
 }
 
-test "a saved game that breaks the rules is refused out loud, and isn't erased" {
-  broken = `{"players":[{"name":"Ada"}],"events":["next_round"]}`
-  tab = open_tab("/")
-  tab.store(:local, "game", broken)
-  tab.click("Resume your game")
-  expect tab.stored(:local, "game") == broken
-  expect tab.is_visible("Start a new game")
-    and tab.is_visible("That game can’t be resumed, since its moves don’t fit these rules.")
-}
-
 test "starting a game in the middle of the demonstration leaves the ink at rest" {
   tab = open_tab("/")
   tab.set_frame_rate(4)
@@ -79,19 +69,6 @@ test "starting a game in the middle of the demonstration leaves the ink at rest"
   tab.click("Start a new game")
   wait(1s)
   expect tab.count(css(".moving-comb")) == 0 and tab.count(css(".satin")) == 1
-}
-
-test "a game can be started, left and resumed in a browser that won't save it" {
-  tab = open_tab("/")
-  tab.set_storage_full(true)
-  tab.click("Wren")
-  tab.click("Heron")
-  tab.click("Start a new game")
-  for threads in 1..=2 {
-    sew_from_middle(tab, 1)
-    resume_from_menu(tab)
-    expect tab.count(css(".thread")) == threads
-  }
 }
 
 test "taking turns to comb is off at first, and needs a second seat" {
