@@ -74,22 +74,6 @@ button:where(:not(.primary, .danger, .ghost, .plain, .link, :disabled):hover) {
 .seat-2 { --seat: #2d56a6 }
 .seat-3 { --seat: #7a3b8f }
 
-.worktable {
-  display: grid;
-  grid-template-columns: minmax(0, calc(100dvh - 1.5rem)) clamp(24rem, 41vw, 33rem);
-  justify-content: center;
-  align-content: start;
-  align-items: start;
-  gap: clamp(1rem, 2.5vw, 3rem);
-  box-sizing: border-box;
-  min-height: 100dvh;
-  padding: 0.75rem 1.25rem;
-  overflow-x: clip;
-}
-
-/* The hoop stays in sight while the rest scrolls, since every control draws on it. */
-.stand { position: sticky; top: 0.75rem }
-
 .hoop {
   position: relative;
   aspect-ratio: 1;
@@ -97,23 +81,4 @@ button:where(:not(.primary, .danger, .ghost, .plain, .link, :disabled):hover) {
   outline-offset: -2px; /* Any further in, and the wood of a small hoop would hide it. */
   user-select: none;
   -webkit-tap-highlight-color: transparent;
-}
-
-@media (max-width: 860px) and (orientation: portrait), (max-width: 640px) {
-  :root:has(.panel) { scroll-padding-top: min(100vw, 47dvh) }
-  .stand:has(+ .lobby) { position: static }
-
-  /* If a result needs more than the room under the hoop, the hoop shrinks for it. */
-  #news { scroll-margin-top: min(0px, 53dvh - var(--result-height)) }
-
-  .worktable { display: block; padding: 0 0.75rem 1rem }
-
-  .stand {
-    top: 0;
-    z-index: 1;
-    margin: 0 -0.75rem 0.6rem;
-    padding-inline: max(0px, 50vw - 23dvh, 50vw - (100dvh - var(--result-height) - 0.5rem) / 2);
-    background: var(--linen);
-    border-bottom: 1.5px dashed var(--seam);
-  }
 }

@@ -1,5 +1,4 @@
 // The page: the hoop on one side, and the lobby or the controls on the other.
-import page
 import widgets/dialog
 import widgets/toasts
 import ./rules/game { Game }
@@ -19,6 +18,7 @@ import ./views/hoop { Hoop }
 import ./views/lobby { Lobby }
 import ./views/panel { Panel, PracticePanel }
 import ./views/sampler { Sampler }
+import ./views/worktable { Stand, Worktable }
 
 // Apart from replaying a saved game, no move goes around the claims in state/session.
 claim never uses Round.play except [session.sew, session.try_call, Record.replay]
@@ -52,60 +52,26 @@ claim before new_game.start(_, _) {
   Record.is_unfinished returned false or dialog.confirm returned true
 }
 
-const phone_or_tablet = "(max-width: 1180px)"
-
 view Page() {
-  // On a phone, the button that begins a game is far down the page.
-  task return_to_top {
-    run while screen.phase != :lobby
-
-    Window.scroll_to("worktable")
-  }
-
-  // The room that a call's result and the scores need, which style.css has the hoop leave them.
-  var result_width = 0.0
-  var result_height = 0.0
-
-  task measure_result {
-    run while screen.has_result
-
-    on_exit(() => @result_height = 0.0)
-    if not Window.matches_media(phone_or_tablet) { return }
-    await page.watch_rect("#news", box => {
-      news = box else return
-
-      // Scrolling can change a measurement by a hair, and that mustn't pull the page back.
-      if not news.width.is_near(@result_width, 1.0) { @result_width = news.width }
-      if not news.height.is_near(@result_height, 1.0) { @result_height = news.height }
-    })
-  }
-
-  task show_result {
-    run while screen.has_result and not help_dialog.is_open
-    restart on screen.looks, @result_width, @result_height
-
-    Window.scroll_into_view("news")
-  }
-
-  <main id="worktable" class="worktable light" style.--result-height="{@result_height}px">
+  <Worktable>
     if screen.phase == :lobby {
-      <div class="stand"><Sampler/></div>
+      <Stand><Sampler/></Stand>
       <Lobby/>
     } else if screen.phase == :practicing {
-      <div class="stand"><TrayHoop/></div>
+      <Stand><TrayHoop/></Stand>
       <PracticePanel/>
     } else {
-      <div class="stand">
+      <Stand>
         match screen.phase {
           :looking_away => <BareHoop/>
           :combing => <TrayHoop/>
           else => <Hoop/>
         }
-      </div>
+      </Stand>
       <Panel/>
     }
     if help_dialog.is_open { <Help/> }
     <dialog.ConfirmDialog/>
     <toasts.ToastList/>
-  </main>
+  </Worktable>
 }

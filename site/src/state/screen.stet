@@ -16,9 +16,6 @@ pub type Phase =
 
 pub var phase = Phase.lobby
 
-// How often a tangle has been put on show. The phase stays the same if one is looked at twice.
-pub var looks = 0
-
 // Where the player whose turn it is has pushed the needle in.
 pub var needle: Point? = none
 
@@ -63,7 +60,6 @@ pub fn look_at_tangle(index: Int) {
   :tangle(tangle) = entry.clue else return
   rewind.show(tangle.call)
   @phase = :tangled(entry.seat, tangle)
-  @looks += 1
 }
 
 pub fn smooth_out() {

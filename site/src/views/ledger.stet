@@ -6,6 +6,7 @@ import ../state/screen
 import ../state/session
 import ../state/spotlight
 import ../words
+import ./worktable
 
 pub view Ledger() {
   live log = session.current.round.log
@@ -52,13 +53,18 @@ view ThreadLine(thread: Thread, index: Int) {
   <ClueMark clue={:thread(thread)} index={index}/>
 }
 
+fn look_again(index: Int) {
+  screen.look_at_tangle(index)
+  worktable.recall_result()
+}
+
 view TangleLine(tangle: Tangle, index: Int) {
   live called = tangle.call.map(pass => pass.label().lower_ascii()).join(", ")
 
   <span class="clue">"Called {@called}. {words.snag(tangle)}"</span>
   <ClueMark clue={:tangle(tangle)} index={index}/>
   if screen.phase is :choosing | :tangled(_, _) {
-    <button class="link" on.click={screen.look_at_tangle(index)}>"Look again"</button>
+    <button class="link" on.click={look_again(index)}>"Look again"</button>
   }
 }
 

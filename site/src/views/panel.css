@@ -1,4 +1,4 @@
-.panel, .tray, .news { display: grid; grid-template-columns: minmax(0, 1fr); gap: 0.7rem }
+.panel, .tray { display: grid; grid-template-columns: minmax(0, 1fr); gap: 0.7rem }
 
 header { display: flex; align-items: center }
 header div { flex: 1 }
@@ -42,6 +42,7 @@ h1 { font-size: 1.8rem; font-weight: 500; font-style: italic; line-height: 1.15 
 .score { font-size: 1.25rem }
 .comber { font-size: 0.72rem; font-style: italic }
 
+/* This has to match `phone_or_tablet` in worktable.stet. */
 @media (max-width: 1180px) {
   .seats { gap: 0.1rem; --portrait: 1.8rem }
   .seats li { column-gap: 0.25rem; padding-inline: 0.2rem }

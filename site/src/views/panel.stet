@@ -14,6 +14,7 @@ import ./portrait { Portrait }
 import ./prompt { Prompt }
 import ./rack { Rack }
 import ./replay { Replay }
+import ./worktable { News }
 
 pub view Panel() {
   live level = session.current.level
@@ -22,7 +23,7 @@ pub view Panel() {
     <Heading title={@level.title}>
       "Round {Int(@level) + 1} of {Level.all.size} · worth {session.current.round.prize()} points"
     </Heading>
-    <div id="news" class="news"><Seats/><Prompt/></div>
+    <News><Seats/><Prompt/></News>
     if screen.phase == :choosing {
       <Rack rack={session.current.round.puzzle.rack}/>
       if drafting.owner is some(seat) { <DraftShelf seat={seat}/> }

@@ -19,6 +19,7 @@ h3, p { overflow-wrap: anywhere }
   --portrait: 2rem;
 }
 
+/* This has to match `phone_or_tablet` in worktable.stet. */
 @media (max-width: 1180px) {
   .prompt { font-size: 0.86rem; min-height: 7.4rem }
   .row { --gap: 0.25rem }

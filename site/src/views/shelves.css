@@ -32,6 +32,7 @@ h2 { white-space: nowrap }
 .comb:hover { border-color: var(--ink) }
 .comb[aria-pressed="true"] { background: var(--chalk); box-shadow: 0 0 0 2px var(--ink) }
 
+/* This has to match `phone_or_tablet` in worktable.stet. */
 @media (max-width: 1180px) {
   header { flex-direction: column }
 }
