@@ -17,6 +17,6 @@ task forget_lines {
   @focused_line = none
 }
 
-pub fn point_at_line(thread: Int?) { @pointed_line = thread }
+pub fn point_at_line(index: Int?) { @pointed_line = index }
 
-pub fn focus_line(thread: Int?) { @focused_line = thread }
+pub fn focus_line(index: Int?) { @focused_line = index }

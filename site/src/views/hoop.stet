@@ -1,43 +1,18 @@
-// The hoop during a game, with everything that's drawn on it.
-import ../picture/buttons { button_radius }
+// The hoop during a game: its layers, and the clicks and keys that place the needle.
 import ../picture/marbling { Marbling }
 import ../rules/point { Point, nearest }
-import ../rules/round { Round }
 import ../state/hand
 import ../state/rewind
 import ../state/screen
 import ../state/session
-import ../state/spotlight
-import ./chalk { ChalkDots, ChalkRings, Forecasts, Tracks }
+import ./chalk { Tracks }
 import ./cloth { Cloth }
 import ./frame { Layer, extent }
 import ./snarl { Snarl }
-import ./threads { Arrowhead, InFront, Needle, Number, RunningStitch, Sewn }
-
-live threads = lay_out(session.current.round)
-
-fn lay_out(played: Round) -> List<Sewn> {
-  var found = List<Sewn>()
-  for clue, entry in played.log {
-    :thread(thread) = entry.clue else continue
-    found.push(Sewn { clue, seat: entry.seat, thread, button: thread.start() })
-  }
-
-  places = buttons.place(found.map(sewn => sewn.thread), played.puzzle.rack)
-  List.filled_by(found.size, index => Sewn { ..found[index], button: places[index] })
-}
+import ./threads { Needlework }
 
 // A speck may have come from beyond the hoop, so the picture shrinks until every thread fits.
-live reach = @threads.map(sewn => room_for(sewn)).max() else 0
-
-fn room_for(sewn: Sewn) -> Int {
-  var room = max(sewn.button.x.abs(), sewn.button.y.abs()) + button_radius
-  for place in sewn.thread.path { room = max(room, max(place.x.abs(), place.y.abs()) + 1000) }
-
-  room
-}
-
-live span = max(extent, @reach)
+live span = max(extent, threads.reach)
 
 fn prick(event: PointerEvent) {
   if event.width <= 0.0 { return }
@@ -89,33 +64,3 @@ pub view Hoop() {
     </div>
   </div>
 }
-
-// Each part is drawn for all the threads before the next is, so that no line crosses a number, and
-// only arrowheads lie over the rings.
-view Needlework() {
-  live lit = spotlight.log_index else (session.current.round.log.size - 1)
-  live picked: Sewn? = @threads.first_where(sewn => sewn.clue == spotlight.log_index)
-  live clues = @threads.map(sewn => sewn.thread)
-
-  if hand.chalked is some(pass) { <Forecasts pass={pass} threads={@clues}/> }
-  <g>
-    for sewn in @threads {
-      <RunningStitch sewn={sewn} is_lit={sewn.clue == @lit} is_faint={is_faint(sewn)}/>
-    }
-    if @picked is some(sewn) { <InFront><RunningStitch sewn={sewn}/></InFront> }
-  </g>
-  <g>
-    for sewn in @threads { <Number sewn={sewn} is_faint={is_faint(sewn)}/> }
-  </g>
-  if hand.chalked is some(pass) { <ChalkRings pass={pass} threads={@clues}/> }
-  <g>
-    for sewn in @threads { <Arrowhead sewn={sewn} is_faint={is_faint(sewn)}/> }
-    if @picked is some(sewn) { <InFront><Arrowhead sewn={sewn}/></InFront> }
-  </g>
-  if hand.chalked is some(pass) { <ChalkDots pass={pass} threads={@clues}/> }
-  if screen.needle is some(spot) {
-    <Needle key="{spot.x},{spot.y}" spot={spot} seat={session.current.round.turn}/>
-  }
-}
-
-fn is_faint(sewn: Sewn) -> Bool { spotlight.log_index is some(clue) and clue != sewn.clue }

@@ -35,7 +35,7 @@ test "a click puts the needle under the pointer, even once a long thread has shr
   expect ends(tab, ".floss") == "-13000,0 to -9800,0"
   test_tabs.wait(1s)
   box = tab.bounding_box(css(".hoop"))
-  expect tab.bounding_box(css(".toggle")).x >= box.x
+  expect tab.bounding_box(css(".number circle")).x >= box.x
 
   tab.point_at(css(".hoop"), box.width * 0.7, box.height * 0.4)
   tab.pointer_down()

@@ -14,7 +14,7 @@
   animation: appear 0.3s 0.5s backwards;
 }
 
-.toggle, .hole { fill: currentColor; stroke: #fff; stroke-width: 80 }
+.number circle, .hole { fill: currentColor; stroke: #fff; stroke-width: 80 }
 .tether path { stroke-dasharray: 0 260 }
 .tether { animation: appear 0.4s }
 

@@ -24,8 +24,8 @@ test "a wave's thread keeps its curve, and so does the chalk that fits it" {
   expect drawn(tab, ".floss") == arch and drawn(tab, ".shade") == arch
   expect tab.texts(css(".clue")) == ["Pass 3: 32 mm left, swaying"]
 
-  // The button sits 520 behind the start, in line with the first leg.
-  expect center(tab, ".toggle") == Point { x: 3651, y: 37 }
+  // The number sits 520 behind the start, in line with the first leg.
+  expect center(tab, ".number circle") == Point { x: 3651, y: 37 }
   tab.click("Close wave left")
   expect drawn(tab, ".forecast path") == arch
 }
@@ -80,8 +80,8 @@ test "following one speck through several passes hides no ring, arrowhead or num
   expect lies_over(tab, ".ring", ".floss") and lies_over(tab, ".tip", ".ring")
   expect tab.texts(css(".hoop text")) == ["1", "2"]
   ends = tab.bounding_boxes(css(".tip, .ring"))
-  for button in tab.bounding_boxes(css(".toggle")) {
-    expect ends.all(end => gap(button, end) > 0.0)
+  for number in tab.bounding_boxes(css(".number circle")) {
+    expect ends.all(end => gap(number, end) > 0.0)
   }
 
   sew_from_middle(tab, 3)
@@ -132,7 +132,7 @@ test "however threads crowd together, their ends and numbers show, and any can b
     expect_uncovered(tab)
   }
 
-  expect tab.count(css(".tip")) == 10 and tab.count(css(".toggle")) == 10
+  expect tab.count(css(".tip")) == 10 and tab.count(css(".number circle")) == 10
   for index in 0..10 {
     tab.focus(css(".ledger li:nth-child({10 - index}) .clue"))
     expect_uncovered(tab)
@@ -144,7 +144,7 @@ test "however threads crowd together, their ends and numbers show, and any can b
 
 fn expect_uncovered(tab: BrowserTab) {
   lines = ".shade, .floss, .tether, .stalk, .forecast"
-  expect lies_over(tab, ".tip, .toggle, .ring", lines) and lies_over(tab, ".tip", ".ring")
+  expect lies_over(tab, ".tip, .number circle, .ring", lines) and lies_over(tab, ".tip", ".ring")
 
   // No ring's dark middle hides part of its neighbor.
   expect lies_over(tab, ".ring", ".ground")
@@ -152,11 +152,11 @@ fn expect_uncovered(tab: BrowserTab) {
 
   picture = tab.bounding_box(css(".hoop"))
   ends = tab.bounding_boxes(css(".tip, .ring"))
-  buttons = tab.bounding_boxes(css(".toggle"))
-  for index, button in buttons {
-    expect (ends + buttons[..index]).all(other => gap(button, other) > 0.0)
-    expect 0.0 <= button.x - picture.x <= picture.width - button.width
-    expect 0.0 <= button.y - picture.y <= picture.height - button.height
+  numbers = tab.bounding_boxes(css(".number circle"))
+  for index, number in numbers {
+    expect (ends + numbers[..index]).all(other => gap(number, other) > 0.0)
+    expect 0.0 <= number.x - picture.x <= picture.width - number.width
+    expect 0.0 <= number.y - picture.y <= picture.height - number.height
   }
 }
 
