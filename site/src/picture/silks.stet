@@ -3,6 +3,13 @@ import ../rules/levels { Level }
 
 pub data Silk { hue: Int, saturation: Int, lightness: Int }
 
+pub fn Silk.lighter(self, points: Int) -> Silk { Silk { ..self, lightness: @lightness + points } }
+
+// This is for the padding under its stitches.
+pub fn Silk.dulled(self) -> Silk {
+  Silk { ..self, saturation: @saturation * 2 / 3, lightness: @lightness * 2 / 3 }
+}
+
 // The light silks are in the even places, and the dark ones in the odd.
 table shades(level: Level) -> List<(Int, Int, Int)> {
   :fledgling  => [(42, 62, 84), (221, 48, 33), (39, 78, 58), (8, 62, 46), (196, 36, 66), (178, 46, 29)]

@@ -7,6 +7,7 @@ import ../rules/levels { Level }
 import ../state/rewind
 import ./frame { Frame, Layer }
 import ./moving_comb { MovingComb }
+import ./silk { SilkArea, SilkLine }
 
 // A pattern in its hoop, as far as it's been rewound.
 pub view Cloth(pattern: Marbling, level: Level) {
@@ -37,26 +38,12 @@ view Satin(bands: List<Band>, colors: List<Silk>) {
 
   <g class="satin" stroke-linecap="round">
     for index, band in bands key index {
-      silk = colors[band.silk]
-      <path
-        class="band"
-        d="{path_through(band.edge)}Z"
-        fill="hsl({silk.hue} {silk.saturation * 2 / 3}% {silk.lightness * 2 / 3}%)"
-      />
+      <SilkArea silk={colors[band.silk].dulled()} class="band" d="{path_through(band.edge)}Z"/>
     }
     for index, skein in @skeins key index {
-      silk = colors[skein.silk]
-      lightness = silk.lightness + 2 * skein.sheen - 4
-      <path
-        d={skein.stitches}
-        stroke-width="98"
-        stroke="hsl({silk.hue} {silk.saturation}% {lightness}%)"
-      />
-      <path
-        d={skein.glints}
-        stroke-width="56"
-        stroke="hsl({silk.hue} {silk.saturation}% {lightness + 11}%)"
-      />
+      silk = colors[skein.silk].lighter(2 * skein.sheen - 4)
+      <SilkLine silk={silk} d={skein.stitches} stroke-width="98"/>
+      <SilkLine silk={silk.lighter(11)} d={skein.glints} stroke-width="56"/>
     }
   </g>
 }
@@ -71,11 +58,7 @@ view Flowing(bands: List<Band>, colors: List<Silk>) {
       patternUnits="userSpaceOnUse"
       patternTransform="rotate({slant(index)})"
     >
-      <rect
-        width="1000"
-        height={pitch}
-        fill="hsl({silk.hue} {silk.saturation}% {silk.lightness}%)"
-      />
+      <SilkArea silk={silk} d="M0 0H1000V{pitch}H0Z"/>
       <rect width="1000" y="49" height="27" opacity="0.3"/>
     </pattern>
   }

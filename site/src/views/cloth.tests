@@ -134,7 +134,7 @@ test "every band keeps its color while it moves" {
   shown = List.filled_by(tab.count(css(".flowing path")), index => {
     fill = tab.attribute(css(".flowing path:nth-child({index + 1})"), "fill") else panic("no fill")
     pattern = fill.replace("url(", "").replace(")", "")
-    silk_of(tab, :fledgling, "{pattern} rect:first-child", "fill") else panic("not a silk")
+    silk_of(tab, :fledgling, "{pattern} path", "fill") else panic("not a silk")
   })
 
   expect shown == puzzle_of(:fledgling).drops.flat_map(drop => drop.silks)

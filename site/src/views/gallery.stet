@@ -4,6 +4,7 @@ import ../picture/silks
 import ../rules/levels { Level }
 import ../rules/puzzle { Puzzle }
 import ../state/session
+import ./silk { SilkArea }
 
 pub view Gallery() {
   <section class="gallery">
@@ -39,7 +40,6 @@ view Miniature(dealt: Puzzle, level: Level) {
 
   <circle r="6000" fill="#1b2036"/>
   for index, band in @bands key index {
-    silk = @colors[band.silk]
-    <path d={path_through(band.edge)} fill="hsl({silk.hue} {silk.saturation}% {silk.lightness}%)"/>
+    <SilkArea silk={@colors[band.silk]} d={path_through(band.edge)}/>
   }
 }

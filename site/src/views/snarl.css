@@ -1,4 +1,4 @@
-path {
+.strand :global(path) {
   fill: none;
   stroke-linecap: round;
   stroke-linejoin: round;

@@ -7,6 +7,7 @@ import ../rules/drops { any_spot }
 import ../rules/levels { Level }
 import ../rules/point { Point }
 import ./frame { extent }
+import ./silk { SilkLine }
 
 // No strand goes further than this from the middle, either way. Even a straight one would fit.
 const reach = extent - 600
@@ -44,12 +45,7 @@ pub view Snarl(level: Level, seed: Int) {
     silk = @colors[index % @colors.size]
     <g class="strand">
       <path d={path} pathLength="1" stroke="#0c0a14c0" stroke-width="300"/>
-      <path
-        d={path}
-        pathLength="1"
-        stroke="hsl({silk.hue} {silk.saturation}% {silk.lightness + 7}%)"
-        stroke-width="160"
-      />
+      <SilkLine silk={silk.lighter(7)} d={path} pathLength="1" stroke-width="160"/>
     </g>
   }
 }
