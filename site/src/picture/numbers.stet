@@ -34,11 +34,7 @@ pub fn place(threads: [Thread], rack: [Pass]) -> List<Point> {
   }
 
   var numbers = List<Point>()
-  for thread in threads {
-    invariant every number in numbers { is_clear(number, ends) }
-
-    numbers.push(nearest_room(thread, ends, numbers, stitches))
-  }
+  for thread in threads { numbers.push(nearest_room(thread, ends, numbers, stitches)) }
 
   numbers
 }

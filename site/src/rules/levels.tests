@@ -20,7 +20,7 @@ test "every level deals a secret that's one of its recipes" {
   expect recipes(dealt.rack, level.passes).has(dealt.secret)
 }
 
-// Drops reach beyond the hoop, and a puzzle's own check counts those too.
+// Drops reach beyond the hoop. This picks out those that show without relying on `in_sight`.
 test "the answer is still the only one when just the drops that show whole are judged" {
   var rng = random.new(each(0..8))
   dealt = Level.all[each(0..5)].deal(edit rng)

@@ -1,4 +1,5 @@
-// A comb on its way backward across the hoop.
+// A comb on its way across the hoop. `progress` is how much of its pass is undone, so it rises as a
+// call runs backward, and falls as the tray combs forward.
 import ../picture/marbling { path_through }
 import ../picture/tracks { teeth }
 import ../rules/combs { Pass, whole }

@@ -20,9 +20,9 @@ pub view Panel() {
   live level = session.current.level
 
   <div class="panel">
-    <Heading title={@level.title}>
+    <PanelHeader title={@level.title}>
       "Round {Int(@level) + 1} of {Level.all.size} · worth {session.current.round.prize()} points"
-    </Heading>
+    </PanelHeader>
     <News><Seats/><Prompt/></News>
     if screen.phase == :choosing {
       <Rack rack={session.current.round.puzzle.rack}/>
@@ -38,7 +38,7 @@ pub view Panel() {
 
 pub view PracticePanel() {
   <div class="panel">
-    <Heading title="Practice combing">"Nothing here is scored or saved."</Heading>
+    <PanelHeader title="Practice combing">"Nothing here is scored or saved."</PanelHeader>
     <tabs.Tabs
       id="rounds"
       class="rounds"
@@ -53,7 +53,7 @@ pub view PracticePanel() {
   </div>
 }
 
-view Heading(title: Str, children: view()) {
+view PanelHeader(title: Str, children: view()) {
   <header>
     <div>
       <h1>{title}</h1>
