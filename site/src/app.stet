@@ -7,7 +7,7 @@ import ./rules/round { Round }
 import ./state/drafting
 import ./state/help_dialog
 import ./state/new_game
-import ./state/rival_turn
+import ./state/rival_turn  // Importing this starts its task.
 import ./state/saves
 import ./state/screen
 import ./state/session
@@ -20,7 +20,8 @@ import ./views/panel { Panel, PracticePanel }
 import ./views/sampler { Sampler }
 import ./views/worktable { Stand, Worktable }
 
-// Apart from replaying a saved game, no move goes around the claims in state/session.
+// Apart from replaying a saved game, no move goes around the claims in state/session. Among other
+// things, those say that no move is saved if it's too late.
 claim never uses Round.play except [session.sew, session.try_call, Record.replay]
 
 claim never uses session.save except [
@@ -43,9 +44,8 @@ claim never uses saves.keep_game except [new_game.replace_game, session.save]
 claim never uses new_game.replace_game except [new_game.start]
 claim never uses saves.keep_draft except [drafting.use_slot]
 
-// A tab that has fallen behind saves no draft, and no move that's too late.
+// A tab that has fallen behind saves no draft.
 claim before saves.keep_draft(_, _, _) { saves.is_behind returned false }
-claim before session.save(saved) { last saves.is_too_late(saved, _) returned false }
 
 // A new game doesn't replace an unfinished one unless the player agrees.
 claim before new_game.start(_, _) {

@@ -64,6 +64,7 @@ fn save(take move: Event) {
 pub fn set_pattern(recipe: List<Pass>) -> Bool {
   claim before Game.set_pattern(_, combed) { combed == recipe and saves.is_too_late returned false }
 
+  claim before save(event) { saves.is_too_late(event, _) returned false }
   claim before save(event) {
     event == :set_pattern(recipe) and Game.set_pattern returned true
   }
@@ -86,6 +87,7 @@ pub fn ask(step: Int) {
 
 pub fn sew(spot: Point, step: Int) {
   claim before Round.play(_, move) { move == :ask(spot, step) }
+  claim before save(event) { saves.is_too_late(event, _) returned false }
   claim before save(event) {
     event == :played(:ask(spot, step)) and Round.play returned true
   }
@@ -107,6 +109,7 @@ pub fn call(take recipe: List<Pass>) {
 pub action try_call(recipe: List<Pass>) {
   skip if running
 
+  claim before save(event) { saves.is_too_late(event, _) returned false }
   claim before save(event) { event == :played(:call(recipe)) }
   claim before rewind.play(passes) { passes == recipe and save returned _ }
   claim before Round.play(_, move) { move == :call(recipe) and rewind.play returned _ }
@@ -122,6 +125,7 @@ pub action try_call(recipe: List<Pass>) {
 }
 
 pub fn next_round() {
+  claim before save(event) { saves.is_too_late(event, _) returned false }
   claim before save(event) { event == :next_round and Game.next_round returned true }
 
   if not admit(:next_round) or not @current.next_round() { return }
