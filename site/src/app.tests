@@ -1,4 +1,4 @@
-import test_tabs { BrowserTab, css, wait }
+import test_tabs { BrowserTab, css, open_tab, wait }
 import ./helpers {
   call, come_back, drawn, first_round_miss, first_secret, headline, last_secret, lay, open_game,
   puzzle_of, resume_from_menu, rounds_won, seed, sew_from_middle,
@@ -17,6 +17,33 @@ fn wobble(tab: BrowserTab) -> F64 {
   }
 
   most
+}
+
+test "README.md's example goes as it says, whatever is dealt" {
+  set_time_limit(2m)
+  tab = open_tab("/")
+  tab.set_frame_rate(1)
+  for rival in ["Wren", "Heron"] { tab.click(rival) }
+
+  for deal in 0..5 {
+    tab.click("Start a new game")
+    if deal > 0 { tab.click("Replace it") }
+    expect tab.texts(css(".stakes")) == ["Round 1 of 5 · worth 10 points"]
+    tab.click(css(".hoop"))
+    tab.click("Sew pass 2")
+    expect tab.count(css(".thread")) == 1 and tab.texts(css(".clue"))[0].starts_with("Pass 2: ")
+    expect tab.texts(css(".stakes")) == ["Round 1 of 5 · worth 9 points"]
+    for slot, comb in ["Wide pull ↓", "Close pull ↓"] {
+      tab.click(css(".caption", text: comb))
+      tab.click("Pass {slot + 1}: empty")
+    }
+
+    expect tab.is_visible("Passes 1 and 2 don’t cross, so this can’t win.")
+    tab.click("Call it!")
+    wait(10s)
+    expect headline(tab) == "A tangle! You lost 3 points"
+    for button in ["Back to the feathers", "Menu"] { tab.click(button) }
+  }
 }
 
 test "the right call runs backward, last pass first, into circles, and only then scores" {
