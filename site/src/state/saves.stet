@@ -1,7 +1,7 @@
 // The game and the drafts that the browser keeps for all its tabs, and any that it wouldn't keep.
 import json
 import storage
-import ../rules/drafts { Drafts, Draft, RoundId, round_of }
+import ../rules/drafts { Draft, Drafts, RoundId, round_of }
 import ../rules/record { Event, Record }
 import ../rules/saving { Saves, Unsaved }
 
